@@ -1,5 +1,6 @@
 // Values that several modules' tests start from.
-import ./fruit { Orchard }
+import ./fruit { Grade, Orange, Orchard }
+import ./market { Buyer, CartonSpec }
 
 pub const river_block = Orchard {
   name: "River Block",
@@ -8,4 +9,17 @@ pub const river_block = Orchard {
   drift_mm: 4,
   fancy_percent: 60,
   choice_percent: 30,
+}
+
+pub const three_fancy = CartonSpec { grade: :fancy, count: 3, min_mm: 70, max_mm: 79 }
+
+pub const grocer = Buyer {
+  name: "Corner Grocer",
+  carton: CartonSpec { grade: :fancy, count: 10, min_mm: 70, max_mm: 79, max_off_size: 1 },
+  carton_price: 4.50,
+}
+
+// Returns an orange of each size, picked on day 1 and numbered from 1.
+pub fn oranges_of(grade: Grade, sizes: [Int]) -> List<Orange> {
+  List.filled_by(sizes.size, at => Orange { day: 1, number: u16(at + 1), mm: u8(sizes[at]), grade })
 }

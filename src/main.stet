@@ -11,12 +11,14 @@ import server/members
 import server/saved_state
 import ./access
 import ./accounts
+import ./buyers
 import ./orchards
 import ./state { database }
 
 fn add_routes(edit router: http.Router<Text>) {
   accounts.add_routes(edit router)
   orchards.add_routes(edit router)
+  buyers.add_routes(edit router)
   router.health("/healthz", () => true)
 }
 

@@ -3,7 +3,7 @@ import json
 import server/access_test { Customer }
 import server/request_search
 import server/scenarios { TestClient, anonymous, as_user, day, kill, start, wait }
-import ./fixtures { river_block }
+import ./fixtures { grocer, river_block }
 
 with scenarios
 
@@ -45,6 +45,36 @@ test "an orchard that makes no sense is refused" {
   })
 }
 
+test "a manager adds, changes and removes a buyer" {
+  with_server(() => {
+    meg = log_in("meg")
+    body = json.encode(grocer)
+    id = meg.post("/buyers", body).text_at("id")
+    expect meg.put("/buyers/{id}", body.replace("fancy", "choice")).status() == 200
+    expect meg.get("/buyers").text_at("items.0.carton.grade") == "choice"
+    expect meg.delete("/buyers/{id}").status() == 204
+    expect meg.delete("/buyers/{id}").status() == 404
+  })
+}
+
+test "a buyer who makes no sense is refused" {
+  with_server(() => {
+    meg = log_in("meg")
+    mistakes = [
+      ("fancy", "cull"),
+      (`"count":10`, `"count":0`),
+      (`"min_mm":70`, `"min_mm":80`),
+      (`"max_off_size":1`, `"max_off_size":10`),
+      ("4.50", "-4.50"),
+      ("4.50", "4.505"),
+    ]
+
+    for (good, bad) in mistakes {
+      expect meg.post("/buyers", json.encode(grocer).replace(good, bad)).status() == 400
+    }
+  })
+}
+
 test "an old session needs the password to delete the account" {
   with_server(() => {
     ann = sign_up("ann")
@@ -58,10 +88,11 @@ test "an old session needs the password to delete the account" {
 fn set_up_player(name: Str) -> Customer {
   (player, spare, meg) = (sign_up(name), log_in(name), log_in("meg"))
   _ = meg.post("/orchards", json.encode(river_block))
+  _ = meg.post("/buyers", json.encode(grocer))
   Customer {
     people: [player],
     staff: [meg],
-    staff_only: ["/orchards/*"],
+    staff_only: ["/orchards/*", "/buyers/*"],
     leavers: [(spare, spare.new_request("POST", "/logout", ""))],
   }
 }

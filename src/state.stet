@@ -3,15 +3,20 @@ import server/saved_state { Tx }
 import server/store
 import ./access
 import ./fruit { Orchard }
+import ./market { Buyer }
 
-pub type State { pub orchards: store.Table<Text, Orchard> = store.Table() }
+pub type State {
+  pub orchards: store.Table<Text, Orchard> = store.Table(),
+  pub buyers: store.Table<Text, Buyer> = store.Table(),
+}
+
 pub State is store.Tables
 
 pub const database = saved_state.Database<State>.new()
 
 // What a manager defined belongs to the packhouse, and stays when they leave.
 pub fn State.remove_member(edit self, edit _tx: Tx, _member_id: Str) {
-  State { orchards: _ } = self  // A new table won't compile until it's listed here.
+  State { orchards: _, buyers: _ } = self  // A new table won't compile until it's listed here.
 }
 
 pub State is saved_state.Stored {
@@ -19,10 +24,11 @@ pub State is saved_state.Stored {
 
   fn rules(before: State, after: State, edit tx: Tx) {
     // A new table won't compile until it's listed here.
-    State { orchards } = after
+    State { orchards, buyers } = after
 
     is_manager = access.is_manager(tx.role)
     by_manager = orchards.all_changes(before.orchards, (_, _, _) => is_manager)
+      and buyers.all_changes(before.buyers, (_, _, _) => is_manager)
     tx.guard_rule("only a manager defines what's played", by_manager)
   }
 }

@@ -1,6 +1,6 @@
 // These tests break each rule in `State.rules` on purpose. The routes never do, so nothing else
 // would notice if a rule were weakened or removed.
-import ./fixtures { river_block }
+import ./fixtures { grocer, river_block }
 
 fn starting_state() -> State {
   var state = State {}
@@ -22,4 +22,5 @@ test "only a manager defines what's played" {
   (user, may) = each(("meg", true), ("ann", false), ("", false))
   expect is_allowed(user, state => state.orchards.put("hill", river_block)) == may
   expect is_allowed(user, state => state.orchards.remove("river")) == may
+  expect is_allowed(user, state => state.buyers.put("grocer", grocer)) == may
 }
