@@ -1,6 +1,7 @@
 // Values that several modules' tests start from.
-import ./fruit { Grade, Orange, Orchard }
+import ./fruit { GoodGrade, Grade, Orange, Orchard }
 import ./market { Buyer, CartonSpec }
+import ./plan { Outlet, PackerCount, Packing, Storing }
 
 pub const river_block = Orchard {
   name: "River Block",
@@ -23,3 +24,9 @@ pub const grocer = Buyer {
 pub fn oranges_of(grade: Grade, sizes: [Int]) -> List<Orange> {
   List.filled_by(sizes.size, at => Orange { day: 1, number: u16(at + 1), mm: u8(sizes[at]), grade })
 }
+
+pub fn pack(band: Int, order: Int, packers: PackerCount = 1) -> Outlet {
+  :pack(Packing { band, order, packers })
+}
+
+pub fn store(band: Int, grade: GoodGrade) -> Outlet { :store(Storing { band, grade }) }

@@ -31,3 +31,7 @@ pub fn CartonSpec.accepts(self, oranges: [Orange]) -> Bool {
     and oranges.all(orange => orange.grade == @grade)
     and oranges.count(orange => not @is_in_size(orange)) <= @max_off_size
 }
+
+// What an order will take today. That's no cartons if it's filled, or if this isn't one of its
+// days.
+pub data Demand { carton: CartonSpec, cartons: Size }

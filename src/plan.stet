@@ -1,0 +1,93 @@
+// The packhouse's equipment, and how a player sets it up for a shift. Bands, outlets and orders are
+// numbered from 1, as players see them.
+import json { Json }
+import ./fruit { GoodGrade, Millimetres, Orange, max_days }
+import ./market { Demand }
+
+pub type OutletCount = Int where 1 <= it <= 24
+pub type PackerCount = Int where 1 <= it <= 200
+pub type PackingTicks = Int where 1 <= it <= 1_000
+pub type TableSize = Int where 1 <= it <= 1_000
+pub type LapCount = Int where 1 <= it <= 10
+pub type StorageSize = Int where 0 <= it <= 5_000
+pub type ShelfDays = Int where 1 <= it <= max_days
+
+// A tick is the time that it takes one orange to pass the outlets.
+pub data Equipment {
+  outlets: OutletCount = 6,
+  packers: PackerCount = 10,
+  packing_ticks: PackingTicks = 16,  // How long one packer takes over one orange.
+  table_size: TableSize = 12,  // How many oranges can wait at an outlet.
+  max_laps: LapCount = 3,  // How often an orange may pass the outlets, counting the first time.
+  storage_size: StorageSize = 400,
+  shelf_days: ShelfDays = 2,  // How many nights an orange keeps in storage.
+}
+
+pub data Packing { band: Int, order: Int, packers: PackerCount }
+
+// Fruit drops straight into storage bins, so this needs no packers.
+pub data Storing { band: Int, grade: GoodGrade }
+
+pub type Outlet = pack(Packing) | store(Storing)
+pub Outlet is Json { tag = :member("job") }
+
+pub fn Outlet.band(self) -> Int {
+  match self {
+    :pack(packing) => packing.band
+    :store(storing) => storing.band
+  }
+}
+
+pub fn Outlet.packers(self) -> Size {
+  match self {
+    :pack(packing) => packing.packers
+    :store(_) => 0
+  }
+}
+
+// Each boundary is the smallest size of the next band, so [70, 80] makes three bands: up to 69 mm,
+// 70 to 79 mm, and 80 mm or more. The outlets are in the order that fruit reaches them.
+pub data Plan { boundaries_mm: List<Millimetres>, outlets: List<Outlet> }
+pub Plan is Json
+
+pub fn Plan.band_count(self) -> Int { @boundaries_mm.size + 1 }
+
+pub fn Plan.band_of(self, orange: Orange) -> Int {
+  1 + @boundaries_mm.count(boundary => boundary <= orange.mm)
+}
+
+// A case that's about one outlet holds that outlet's number.
+pub type PlanError =
+  | boundaries_out_of_order
+  | too_many_outlets
+  | too_many_packers
+  | no_such_band(Int)
+  | order_not_open(Int)
+
+// Fails unless the line can be set up this way today. `demands` has one item for each order.
+pub fn Plan.check(self, equipment: Equipment, demands: [Demand]) {
+  claim if succeeds {
+    @outlets.size <= equipment.outlets
+      and @outlets.sum(outlet => outlet.packers()) <= equipment.packers
+  }
+
+  for at in 1..@boundaries_mm.size {
+    if @boundaries_mm[at - 1] >= @boundaries_mm[at] { fail PlanError.boundaries_out_of_order }
+  }
+
+  if @outlets.size > equipment.outlets { fail PlanError.too_many_outlets }
+  if @outlets.sum(outlet => outlet.packers()) > equipment.packers {
+    fail PlanError.too_many_packers
+  }
+
+  for at, outlet in @outlets {
+    if not (1 <= outlet.band() <= @band_count()) { fail PlanError.no_such_band(at + 1) }
+    if outlet is :pack(packing) and not is_open(demands, packing.order) {
+      fail PlanError.order_not_open(at + 1)
+    }
+  }
+}
+
+fn is_open(demands: [Demand], order: Int) -> Bool {
+  1 <= order <= demands.size and demands[order - 1].cartons > 0
+}
