@@ -1,0 +1,183 @@
+// The sorting line: runs one shift's oranges past the outlets, and says where each one ended up.
+import ./fruit { Day, Orange }
+import ./market { Demand }
+import ./plan { Equipment, Plan }
+
+// A carton that has shipped.
+pub data Carton { order: Int, outlet: Int, oranges: List<Orange> }
+
+pub type JuiceReason =
+  | cull
+  | spoiled            // It was in storage for too long.
+  | no_outlet          // No outlet was set for its band and grade.
+  | outlet_closed      // Its outlets had filled their orders, or the storage.
+  | overflow           // Its outlets' tables were full on every lap.
+  | failed_inspection  // Its carton had too much off-size fruit.
+  | part_carton        // Its carton wasn't full when the shift ended.
+
+pub data Juiced { orange: Orange, reason: JuiceReason }
+
+// `turned_away` counts each time that a matching orange passed because the table was full.
+pub data OutletTally { taken: Size = 0, turned_away: Size = 0, failed_cartons: Size = 0 }
+
+pub data Outcome {
+  cartons: List<Carton> = [],
+  stored: List<Orange> = [],
+  juice: List<Juiced> = [],
+  tallies: List<OutletTally>,  // There's one for each outlet.
+  sent_around: Size = 0,       // An orange counts once for each extra lap.
+}
+
+// What stays the same throughout a shift. The plan has passed `Plan.check`.
+pub data Setup { day: Day, equipment: Equipment, plan: Plan, demands: List<Demand> }
+
+pub fn run(setup: Setup, oranges: [Orange]) -> Outcome {
+  var line = Line(setup), belt = copy oranges
+  for lap in 0..setup.equipment.max_laps {
+    if lap > 0 { line.outcome.sent_around += belt.size }
+    belt = line.run_lap(setup, belt)
+  }
+
+  line.outcome.juice_all(belt, :overflow)
+  for carton in line.open_cartons { line.outcome.juice_all(carton, :part_carton) }
+  line.outcome
+}
+
+type Line {
+  // For each outlet, the work that's waiting on its table, in ticks of one packer's time.
+  backlogs: List<Size>,
+
+  // For each outlet, the carton that it's filling. Packers take fruit in the order that it comes,
+  // so an orange has its place in a carton as soon as it lands on the table.
+  open_cartons: List<List<Orange>>,
+
+  // For each order, how many cartons have shipped in this shift.
+  shipped: List<Size>,
+  outcome: Outcome,
+}
+
+fn Line.new(setup: Setup) -> Line {
+  outlets = setup.plan.outlets.size
+  Line {
+    backlogs: List.filled(outlets, 0),
+    open_cartons: List.filled(outlets, List<Orange>()),
+    shipped: List.filled(setup.demands.size, 0),
+    outcome: Outcome { tallies: List.filled(outlets, OutletTally {}) },
+  }
+}
+
+// Returns the overflow. Tables start each lap empty, since packers catch up while it's carried
+// back.
+fn Line.run_lap(edit self, setup: Setup, belt: [Orange]) -> List<Orange> {
+  for edit backlog in @backlogs { backlog = 0 }
+
+  var overflow = List<Orange>()
+  for orange in belt {
+    @pass(setup, orange, edit overflow)
+    for at, outlet in setup.plan.outlets {
+      @backlogs[at] = max(@backlogs[at] - outlet.packers(), 0)
+    }
+  }
+
+  overflow
+}
+
+// Carries one orange past the outlets.
+fn Line.pass(edit self, setup: Setup, orange: Orange, edit overflow: List<Orange>) {
+  match @route(setup, orange) {
+    :outlet(at) => {
+      @count_turned_away(setup, orange, passed: at)
+      @drop_at(setup, at, orange)
+    }
+    :around => {
+      @count_turned_away(setup, orange, passed: setup.plan.outlets.size)
+      overflow.push(orange)
+    }
+    :juice(reason) => @outcome.juice.push(Juiced { orange, reason })
+  }
+}
+
+type Route = outlet(Size) | around | juice(JuiceReason)
+
+fn Line.route(self, setup: Setup, orange: Orange) -> Route {
+  if orange.grade is :cull { return :juice(:cull) }
+  if setup.is_spoiled(orange) { return :juice(:spoiled) }
+
+  var is_matched = false, may_get_room = false
+  for at in 0..setup.plan.outlets.size {
+    if not setup.matches(at, orange) { continue }
+    if @has_room(setup, at) { return :outlet(at) }
+    is_matched = true
+    if @is_open(setup, at) { may_get_room = true }
+  }
+
+  if may_get_room {
+    :around
+  } else if is_matched {
+    :juice(:outlet_closed)
+  } else {
+    :juice(:no_outlet)
+  }
+}
+
+fn Setup.is_spoiled(self, orange: Orange) -> Bool { Int(@day) - orange.day > @equipment.shelf_days }
+
+// An outlet goes by the player's band, and knows nothing of the buyer's size range.
+fn Setup.matches(self, at: Int, orange: Orange) -> Bool {
+  outlet = @plan.outlets[at]
+  grade = match outlet {
+    :pack(packing) => @demands[packing.order - 1].carton.grade
+    :store(storing) => storing.grade
+  }
+
+  orange.grade == grade and @plan.band_of(orange) == outlet.band()
+}
+
+// An outlet closes for the rest of the shift once its order is filled, or the storage is.
+fn Line.is_open(self, setup: Setup, at: Int) -> Bool {
+  match setup.plan.outlets[at] {
+    :pack(packing) => @shipped[packing.order - 1] < setup.demands[packing.order - 1].cartons
+    :store(_) => @outcome.stored.size < setup.equipment.storage_size
+  }
+}
+
+fn Line.has_room(self, setup: Setup, at: Int) -> Bool {
+  on_table = @backlogs[at].ceil_div(setup.equipment.packing_ticks)
+  @is_open(setup, at) and on_table < setup.equipment.table_size
+}
+
+// The orange has gone by the first `passed` outlets.
+fn Line.count_turned_away(edit self, setup: Setup, orange: Orange, passed: Size) {
+  for at in 0..passed {
+    if setup.matches(at, orange) and @is_open(setup, at) { @outcome.tallies[at].turned_away += 1 }
+  }
+}
+
+fn Line.drop_at(edit self, setup: Setup, at: Size, orange: Orange) {
+  @outcome.tallies[at].taken += 1
+  match setup.plan.outlets[at] {
+    :store(_) => @outcome.stored.push(orange)
+    :pack(packing) => {
+      @backlogs[at] += setup.equipment.packing_ticks
+      @open_cartons[at].push(orange)
+      if @open_cartons[at].size == setup.demands[packing.order - 1].carton.count {
+        @close_carton(setup, at, packing.order)
+      }
+    }
+  }
+}
+
+fn Line.close_carton(edit self, setup: Setup, at: Size, order: Int) {
+  oranges = replace(edit @open_cartons[at], [])
+  if setup.demands[order - 1].carton.accepts(oranges) {
+    @outcome.cartons.push(Carton { order, outlet: at + 1, oranges })
+    @shipped[order - 1] += 1
+  } else {
+    @outcome.juice_all(oranges, :failed_inspection)
+    @outcome.tallies[at].failed_cartons += 1
+  }
+}
+
+fn Outcome.juice_all(edit self, oranges: [Orange], reason: JuiceReason) {
+  for orange in oranges { @juice.push(Juiced { orange, reason }) }
+}
