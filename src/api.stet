@@ -1,4 +1,5 @@
 // The shapes that several routes share.
+import error
 import format
 import json { Json }
 import server/http
@@ -18,3 +19,8 @@ pub PageWanted is http.Query
 // `next` is the `from` of the following page, or null on the last.
 pub data Page<T> { items: List<T>, next: Text? }
 pub Page<T: Json> is Json { writes_null = true }
+
+// A 400 that names the field at fault.
+pub fn bad_field(path: Str, take reason: error.Sentence) -> error.Error {
+  error.with_field(error.bad_request(reason), path)
+}

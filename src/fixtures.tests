@@ -1,7 +1,8 @@
 // Values that several modules' tests start from.
 import ./fruit { GoodGrade, Grade, Orange, Orchard }
-import ./market { Buyer, CartonSpec }
-import ./plan { Outlet, PackerCount, Packing, Storing }
+import ./market { Buyer, CartonSpec, Order }
+import ./plan { Equipment, Outlet, PackerCount, Packing, Storing }
+import ./season { Picking, Season }
 
 pub const river_block = Orchard {
   name: "River Block",
@@ -30,3 +31,17 @@ pub fn pack(band: Int, order: Int, packers: PackerCount = 1) -> Outlet {
 }
 
 pub fn store(band: Int, grade: GoodGrade) -> Outlet { :store(Storing { band, grade }) }
+
+// Three days of 200 oranges. The first order is open on day 1 and 2, and the second on day 3.
+pub const short_season = Season {
+  name: "Early navels",
+  seed: 7,
+  equipment: Equipment {},
+  sample_size: 20,
+  juice_price: 0.02,
+  days: List.filled(3, Picking { orchard: river_block, oranges: 200 }),
+  orders: [
+    Order { buyer: grocer, cartons: 8, first_day: 1, last_day: 2, bonus: 10 },
+    Order { buyer: grocer, cartons: 30, first_day: 3, last_day: 3, bonus: 50 },
+  ],
+}

@@ -13,12 +13,14 @@ import ./access
 import ./accounts
 import ./buyers
 import ./orchards
+import ./seasons
 import ./state { database }
 
 fn add_routes(edit router: http.Router<Text>) {
   accounts.add_routes(edit router)
   orchards.add_routes(edit router)
   buyers.add_routes(edit router)
+  seasons.add_routes(edit router)
   router.health("/healthz", () => true)
 }
 

@@ -75,6 +75,68 @@ test "a buyer who makes no sense is refused" {
   })
 }
 
+// Adds an orchard and a buyer, and returns a request for the fixtures' `short_season`.
+fn season_body(manager: TestClient) -> Text {
+  orchard = manager.post("/orchards", json.encode(river_block)).text_at("id")
+  buyer = manager.post("/buyers", json.encode(grocer)).text_at("id")
+  picking = `{"orchard":"ORCHARD","oranges":200}`.replace("ORCHARD", orchard)
+  orders = `{"buyer":"BUYER","cartons":8,"last_day":2,"bonus":10},`
+    + `{"buyer":"BUYER","cartons":30,"first_day":3,"bonus":50}`
+  `{"name":"Early navels","seed":7,"days":[DAY,DAY,DAY],"orders":[ORDERS]}`
+    .replace("DAY", picking)
+    .replace("ORDERS", orders.replace("BUYER", buyer))
+}
+
+fn add_season(manager: TestClient) -> Text {
+  manager.post("/seasons", season_body(manager)).text_at("id")
+}
+
+test "a player sees a season's days and orders, but not what would give its fruit away" {
+  with_server(() => {
+    (id, ann) = (add_season(log_in("meg")), sign_up("ann"))
+    expect ann.get("/seasons").text_at("items.0.id") == id
+
+    season = ann.get("/seasons/{id}")
+    expect season.text_at("days.2.orchard") == "River Block"
+    expect season.int_at("orders.0.first_day") == 1 and season.int_at("orders.1.last_day") == 3
+    expect season.int_at("orders.1.buyer.carton.count") == 10
+    expect not season.contains("seed") and not season.contains("mean_mm")
+  })
+}
+
+test "a season outlives its orchards and buyers" {
+  with_server(() => {
+    meg = log_in("meg")
+    id = add_season(meg)
+    before = meg.get("/seasons/{id}").body
+    for path in ["/orchards", "/buyers"] {
+      expect meg.delete("{path}/{meg.get(path).text_at("items.0.id")}").status() == 204
+    }
+
+    expect meg.get("/seasons/{id}").body == before
+  })
+}
+
+test "a season that makes no sense is refused, and the reply says where" {
+  with_server(() => {
+    meg = log_in("meg")
+    body = season_body(meg)
+    mistakes = [
+      (`"orchard":"`, `"orchard":"x`, "days[0].orchard"),
+      (`"buyer":"`, `"buyer":"x`, "orders[0].buyer"),
+      (`"oranges":200`, `"oranges":10001`, "days[0].oranges"),
+      (`"last_day":2`, `"last_day":4`, "orders[0]"),
+      (`"first_day":3`, `"first_day":4`, "orders[1]"),
+      (`"seed":7`, `"equipment":{"max_laps":0}`, "equipment.max_laps"),
+    ]
+
+    for (good, bad, field) in mistakes {
+      reply = meg.post("/seasons", body.replace(good, bad))
+      expect reply.status() == 400 and reply.text_at("field") == field
+    }
+  })
+}
+
 test "an old session needs the password to delete the account" {
   with_server(() => {
     ann = sign_up("ann")
@@ -87,19 +149,19 @@ test "an old session needs the password to delete the account" {
 // The tests below find each route by themselves, and copy the requests that are sent here.
 fn set_up_player(name: Str) -> Customer {
   (player, spare, meg) = (sign_up(name), log_in(name), log_in("meg"))
-  _ = meg.post("/orchards", json.encode(river_block))
-  _ = meg.post("/buyers", json.encode(grocer))
+  _ = add_season(meg)
   Customer {
     people: [player],
     staff: [meg],
     staff_only: ["/orchards/*", "/buyers/*"],
+    refused: [(player, "POST DELETE /seasons/*")],
     leavers: [(spare, spare.new_request("POST", "/logout", ""))],
   }
 }
 
 test "each route keeps players apart, and out of the manager's work" {
   set_time_limit(5m)
-  access_test.run(with_server, set_up_player)
+  access_test.run(with_server, set_up_player, [:shared("/seasons/*")])
 }
 
 test "no sequence of requests breaks a rule" (seed: request_search.Seed) {

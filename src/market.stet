@@ -1,6 +1,6 @@
-// Buyers, and the cartons that they accept.
+// Buyers, their orders, and the cartons that they accept.
 import json { Json }
-import ./fruit { GoodGrade, Millimetres, Orange }
+import ./fruit { Day, GoodGrade, Millimetres, Orange }
 import ./names { Name }
 
 pub type Money = Decimal(2)
@@ -35,3 +35,22 @@ pub fn CartonSpec.accepts(self, oranges: [Orange]) -> Bool {
 // What an order will take today. That's no cartons if it's filled, or if this isn't one of its
 // days.
 pub data Demand { carton: CartonSpec, cartons: Size }
+
+pub type OrderSize = Int where 1 <= it <= 1_000_000
+
+// Each carton is paid for as it ships, and the bonus is paid with the last.
+pub data Order { buyer: Buyer, cartons: OrderSize, first_day: Day, last_day: Day, bonus: Price }
+  where first_day <= last_day
+
+pub type OrderStatus = upcoming | open | filled | missed
+
+// How the order stands on the morning of `day`, which is past the last day once a season is over.
+pub fn Order.status(self, day: Int, shipped: Size) -> OrderStatus {
+  if shipped >= @cartons { return :filled }
+  if day < @first_day { :upcoming } else if day <= @last_day { :open } else { :missed }
+}
+
+pub fn Order.demand(self, day: Day, shipped: Size) -> Demand {
+  cartons = if @status(day, shipped) is :open { @cartons - shipped } else { 0 }
+  Demand { carton: @buyer.carton, cartons }
+}

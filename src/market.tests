@@ -1,4 +1,4 @@
-import ./fixtures { oranges_of, three_fancy }
+import ./fixtures { grocer, oranges_of, three_fancy }
 
 test "a carton needs the exact count" {
   expect three_fancy.accepts(oranges_of(:fancy, [75, 75, 75]))
@@ -20,4 +20,13 @@ test "a size range includes both ends, and a buyer may forgive a few outside it"
   lenient = CartonSpec { ..three_fancy, max_off_size: 1 }
   expect lenient.accepts(oranges_of(:fancy, [69, 75, 79]))
   expect not lenient.accepts(oranges_of(:fancy, [69, 75, 80]))
+}
+
+test "an order is open from its first day through its last, until it's filled" {
+  order = Order { buyer: grocer, cartons: 5, first_day: 2, last_day: 3, bonus: 0 }
+  days: List<Day> = [1, 2, 3, 4]
+  expect days.map(day => order.status(day, shipped: 4)) == [:upcoming, :open, :open, :missed]
+  expect days.map(day => order.demand(day, shipped: 2).cartons) == [0, 3, 3, 0]
+  expect order.status(each(3, 4), shipped: 5) == :filled
+  expect order.demand(3, shipped: 5).cartons == 0
 }

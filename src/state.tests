@@ -1,10 +1,11 @@
 // These tests break each rule in `State.rules` on purpose. The routes never do, so nothing else
 // would notice if a rule were weakened or removed.
-import ./fixtures { grocer, river_block }
+import ./fixtures { grocer, river_block, short_season }
 
 fn starting_state() -> State {
   var state = State {}
   state.orchards.put("river", river_block)
+  state.seasons.put("early", short_season)
   state
 }
 
@@ -23,4 +24,10 @@ test "only a manager defines what's played" {
   expect is_allowed(user, state => state.orchards.put("hill", river_block)) == may
   expect is_allowed(user, state => state.orchards.remove("river")) == may
   expect is_allowed(user, state => state.buyers.put("grocer", grocer)) == may
+  expect is_allowed(user, state => state.seasons.put("late", short_season)) == may
+}
+
+test "a season is never edited" {
+  expect not is_allowed("meg", state => _ =
+    state.seasons.update("early", season => { season.seed = 8 }))
 }

@@ -1,0 +1,35 @@
+// A season is the harvest that a manager sets for players. It has its own copies of its orchards
+// and buyers, so editing those doesn't change anyone's game.
+import ./fruit { CropSize, Day, Orange, Orchard, max_days }
+import ./market { Order, Price }
+import ./names { Name }
+import ./plan { Equipment }
+
+pub const max_orders = 100
+
+pub type SampleSize = Int where 1 <= it <= 500
+
+pub data Picking { orchard: Orchard, oranges: CropSize }
+
+pub data Season {
+  name: Name,
+  seed: Int,  // Players never see this, since it gives away all the fruit.
+  equipment: Equipment,
+  sample_size: SampleSize,
+  juice_price: Price,  // This is for one orange.
+  days: List<Picking>,
+  orders: List<Order>,
+} where 1 <= days.size <= max_days
+
+pub fn Season.picking(self, day: Day) -> read Picking { @days[day - 1] }
+
+pub fn Season.crop(self, day: Day) -> List<Orange> {
+  picking = @picking(day)
+  picking.orchard.pick(@seed, day, picking.oranges)
+}
+
+// Returns a few of the day's oranges, smallest first. A crop is in no particular order, so its
+// first ones are a fair sample, and asking again shows nothing new.
+pub fn Season.sample(self, day: Day) -> List<Orange> {
+  @crop(day).first_items(@sample_size).sorted_by(orange => orange.mm)
+}
