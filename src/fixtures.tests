@@ -1,7 +1,7 @@
 // Values that several modules' tests start from.
 import ./fruit { GoodGrade, Grade, Orange, Orchard }
 import ./market { Buyer, CartonSpec, Order }
-import ./plan { Equipment, Outlet, PackerCount, Packing, Storing }
+import ./plan { Equipment, Outlet, PackerCount, Packing, Plan, Storing }
 import ./season { Picking, Season }
 
 pub const river_block = Orchard {
@@ -30,7 +30,7 @@ pub fn pack(band: Int, order: Int, packers: PackerCount = 1) -> Outlet {
   :pack(Packing { band, order, packers })
 }
 
-pub fn store(band: Int, grade: GoodGrade) -> Outlet { :store(Storing { band, grade }) }
+pub fn store_at(band: Int, grade: GoodGrade) -> Outlet { :store(Storing { band, grade }) }
 
 // Three days of 200 oranges. The first order is open on day 1 and 2, and the second on day 3.
 pub const short_season = Season {
@@ -45,3 +45,6 @@ pub const short_season = Season {
     Order { buyer: grocer, cartons: 30, first_day: 3, last_day: 3, bonus: 50 },
   ],
 }
+
+// Band 2 is the grocer's size range.
+pub fn plan_of(take outlets: List<Outlet>) -> Plan { Plan { boundaries_mm: [70, 80], outlets } }

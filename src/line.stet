@@ -28,6 +28,10 @@ pub data Outcome {
   sent_around: Size = 0,       // An orange counts once for each extra lap.
 }
 
+pub fn Outcome.cartons_for(self, order: Int) -> Size {
+  @cartons.count(carton => carton.order == order)
+}
+
 // What stays the same throughout a shift. The plan has passed `Plan.check`.
 pub data Setup { day: Day, equipment: Equipment, plan: Plan, demands: List<Demand> }
 

@@ -1,4 +1,4 @@
-import ./fixtures { oranges_of, pack, store, three_fancy }
+import ./fixtures { oranges_of, pack, store_at, three_fancy }
 import ./fruit { Grade }
 import ./plan { Outlet }
 
@@ -55,7 +55,7 @@ test "fruit that matches no outlet goes straight to juice" {
     (Grade.fancy, 69, JuiceReason.no_outlet),
   )
 
-  outcome = run(setup_of([pack(2, 1), store(2, :fancy)]), oranges_of(grade, [mm]))
+  outcome = run(setup_of([pack(2, 1), store_at(2, :fancy)]), oranges_of(grade, [mm]))
   expect outcome.juiced(reason) == [1] and outcome.sent_around == 0
 }
 
@@ -67,13 +67,13 @@ test "a band that's too wide costs a carton, and the order stays open" {
 
 test "fruit flows on to storage once the order is filled, and to juice once that is" {
   equipment = Equipment { ..quick, storage_size: 2 }
-  outcome = run(setup_of([pack(2, 1), store(2, :fancy)], equipment, cartons: 1), fancy(7))
+  outcome = run(setup_of([pack(2, 1), store_at(2, :fancy)], equipment, cartons: 1), fancy(7))
   expect outcome.packed() == "1: [1, 2, 3]" and numbers(outcome.stored) == [4, 5]
   expect outcome.juiced(:outlet_closed) == [6, 7] and outcome.sent_around == 0
 }
 
 test "storage ahead of the packers starves them" {
-  outcome = run(setup_of([store(2, :fancy), pack(2, 1)]), fancy(3))
+  outcome = run(setup_of([store_at(2, :fancy), pack(2, 1)]), fancy(3))
   expect outcome.stored.size == 3 and outcome.cartons.is_empty()
 }
 

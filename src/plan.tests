@@ -1,4 +1,4 @@
-import ./fixtures { oranges_of, pack, store, three_fancy }
+import ./fixtures { oranges_of, pack, store_at, three_fancy }
 
 // Checks a plan for two outlets and five packers, on a day when order 1 is open and order 2 isn't.
 fn check_plan(take boundaries_mm: List<Millimetres>, take outlets: List<Outlet>) {
@@ -14,7 +14,7 @@ test "an orange on a boundary is in the larger band" {
 
 test "a plan may use all of the line, or none of it" {
   check_plan([70, 80], [pack(1, 1, packers: 2), pack(3, 1, packers: 3)])
-  check_plan([], [pack(1, 1, packers: 5), store(1, :choice)])
+  check_plan([], [pack(1, 1, packers: 5), store_at(1, :choice)])
   check_plan([], [])
 }
 
@@ -23,12 +23,12 @@ test "boundaries have to rise" {
 }
 
 test "a plan can't use more than the packhouse has" {
-  expect check_plan([], [pack(1, 1), pack(1, 1), store(1, :fancy)]) fails :too_many_outlets
+  expect check_plan([], [pack(1, 1), pack(1, 1), store_at(1, :fancy)]) fails :too_many_outlets
   expect check_plan([], [pack(1, 1, packers: 3), pack(1, 1, packers: 3)]) fails :too_many_packers
 }
 
 test "an outlet needs a band that exists" {
-  expect check_plan([70], [pack(1, 1), store(each(0, 3), :fancy)]) fails :no_such_band(2)
+  expect check_plan([70], [pack(1, 1), store_at(each(0, 3), :fancy)]) fails :no_such_band(2)
 }
 
 test "an outlet can only pack for an open order" {

@@ -1,0 +1,70 @@
+// One player's way through a season. Each function has to be given the season that the game began
+// with.
+import server/store
+import ./fruit { Day, Orange }
+import ./line { Outcome, Setup }
+import ./market { Demand, Money }
+import ./plan { Plan }
+import ./season { Season }
+
+pub type Game {
+  pub readonly days_played: Size = 0,
+  pub readonly storage: List<Orange> = [],
+  pub readonly shipped: List<Size>,  // For each order, the cartons that it has had so far.
+  pub readonly earnings: Money = 0,
+}
+
+pub Game is store.Row
+pub Game is Equal
+
+pub data Earnings { cartons: Money, bonuses: Money, juice: Money }
+
+pub fn Earnings.total(self) -> Money { @cartons + @bonuses + @juice }
+
+// The record of a day. `shipped` is the game's, as it was at the end of that day.
+pub data Shift { plan: Plan, outcome: Outcome, shipped: List<Size>, earnings: Earnings }
+
+pub type TurnError = season_over | wrong_day(today: Day)
+
+pub fn Game.new(season: Season) -> Game { Game { shipped: List.filled(season.orders.size, 0) } }
+
+// Returns the day that's to be played next, or none once the season is over.
+pub fn Game.today(self, season: Season) -> Day? {
+  if @days_played < season.days.size { u8(@days_played + 1) } else { none }
+}
+
+// The player names the day, so that a plan that's sent twice isn't used for tomorrow as well.
+pub fn Game.play(edit self, season: Season, day: Day, plan: Plan) -> Shift {
+  today = @today(season) else fail TurnError.season_over
+  if day != today { fail TurnError.wrong_day(today) }
+  demands = @demands(season, day)
+  plan.check(season.equipment, demands)
+
+  // Storage is emptied onto the line ahead of the fresh fruit.
+  setup = Setup { day, equipment: season.equipment, plan, demands }
+  outcome = line.run(setup, @storage + season.crop(day))
+  shipped = List.filled_by(@shipped.size, at => Size(@shipped[at] + outcome.cartons_for(at + 1)))
+  earnings = earnings_of(season, outcome, shipped)
+
+  @days_played += 1
+  @storage = outcome.stored
+  @shipped = shipped
+  @earnings += earnings.total()
+  Shift { plan, outcome, shipped, earnings }
+}
+
+fn Game.demands(self, season: Season, day: Day) -> List<Demand> {
+  List.filled_by(season.orders.size, at => season.orders[at].demand(day, @shipped[at]))
+}
+
+// `shipped` includes this outcome's cartons.
+fn earnings_of(season: Season, outcome: Outcome, shipped: [Size]) -> Earnings {
+  var earnings = Earnings { cartons: 0, bonuses: 0, juice: season.juice_price * outcome.juice.size }
+  for at, order in season.orders {
+    cartons = outcome.cartons_for(at + 1)
+    earnings.cartons += order.buyer.carton_price * cartons
+    if cartons > 0 and shipped[at] == order.cartons { earnings.bonuses += order.bonus }
+  }
+
+  earnings
+}

@@ -1,0 +1,68 @@
+import ./fixtures { pack, plan_of, river_block, short_season, store_at }
+import ./fruit { Orchard }
+import ./season { Picking }
+
+const flawless = Orchard {
+  ..river_block,
+  spread_mm: 0,
+  drift_mm: 0,
+  fancy_percent: 100,
+  choice_percent: 0,
+}
+
+// Each day has five and a half cartons of just what the grocer wants.
+const even_season = Season {
+  ..short_season,
+  days: List.filled(3, Picking { orchard: flawless, oranges: 55 }),
+}
+
+test "an order is filled over two days, and its bonus is paid once" {
+  var game = Game(even_season)
+  first = game.play(even_season, 1, plan_of([pack(2, 1, packers: 10)]))
+  expect first.earnings == Earnings { cartons: 22.50, bonuses: 0, juice: 0.10 }
+
+  second = game.play(even_season, 2, plan_of([pack(2, 1, packers: 10)]))
+  expect second.earnings == Earnings { cartons: 13.50, bonuses: 10, juice: 0.50 }
+
+  third = game.play(even_season, 3, plan_of([]))
+  expect third.earnings == Earnings { cartons: 0, bonuses: 0, juice: 1.10 }
+  expect game.shipped == [8, 0] and game.earnings == 47.70
+}
+
+test "stored fruit is packed on a later day, ahead of the fresh" {
+  var game = Game(even_season)
+  for day in 1..=2 {
+    _ = game.play(even_season, u8(day), plan_of([store_at(2, :fancy)]))
+  }
+
+  expect game.storage.size == 110 and game.earnings == 0
+
+  shift = game.play(even_season, 3, plan_of([pack(2, 2, packers: 10)]))
+  expect game.shipped == [0, 16] and game.storage.is_empty()
+  expect shift.outcome.cartons[0].oranges.all(orange => orange.day == 1)
+}
+
+test "storing an orange again doesn't make it fresh" {
+  var season = even_season, game = Game(even_season)
+  season.equipment.shelf_days = 1
+  for day in 1..=3 {
+    _ = game.play(season, u8(day), plan_of([store_at(2, :fancy)]))
+  }
+
+  expect game.storage.size == 110 and game.storage.all(orange => orange.day >= 2)
+}
+
+test "days are played once each, in order" {
+  var game = Game(even_season)
+  expect game.play(even_season, 2, plan_of([])) fails TurnError(:wrong_day(1))
+  _ = game.play(even_season, 1, plan_of([]))
+  expect game.play(even_season, 1, plan_of([])) fails TurnError(:wrong_day(2))
+  for day in 2..=3 { _ = game.play(even_season, u8(day), plan_of([])) }
+  expect game.play(even_season, u8(each(3, 4)), plan_of([])) fails TurnError(:season_over)
+}
+
+test "a plan that's refused doesn't use up the day" {
+  var game = Game(even_season)
+  expect game.play(even_season, 1, plan_of([pack(2, 2)])) fails plan.PlanError(:order_not_open(1))
+  expect game == Game(even_season)
+}
