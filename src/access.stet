@@ -1,6 +1,34 @@
-// Who may do what.
+// Who may do what. A player may do anything with their own games. A manager may also look at
+// everyone's, but can't play or delete them.
+import error
+import server/http
+import server/private_rows { Private }
+import server/saved_state { Tx }
+import ./state { Entry, State }
 
-// Managers are the server's staff. Everyone else who signs in is a player.
+// Managers are the server's staff. Everyone who signs in may play.
 pub const manager_role = 1
 
 pub fn is_manager(role: Int) -> Bool { role >= manager_role }
+
+// Returns none if the caller may not see this row.
+pub fn view<T: Copy + Owned>(caller: http.SignedIn<Text>, stored: Private<T>) -> T? {
+  claim (result is not none) == (stored.owner == caller.id or caller.role >= manager_role)
+
+  stored.read(private_rows.read_as(if is_manager(caller.role) { stored.owner } else { caller.id }))
+}
+
+// A game that the caller may not see gets 404, as if it didn't exist.
+pub fn entry_to_view(state: State, caller: http.SignedIn<Text>, id: Str) -> Entry {
+  error.found(view(caller, error.found(state.games.get(id))))
+}
+
+// Anyone but its player gets 404.
+pub fn entry_to_change(state: State, tx: Tx, id: Str) -> Entry {
+  claim if succeeds {
+    state.games.get(id) is some(stored) and stored.owner == tx.user_id
+  }
+
+  row = error.found(state.games.get(id))
+  row.read(private_rows.read_as(tx.user_id)) else fail error.not_found()
+}

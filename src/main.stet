@@ -8,19 +8,29 @@ import server/auth
 import server/config
 import server/http
 import server/members
+import server/private_rows
 import server/saved_state
 import ./access
 import ./accounts
 import ./buyers
+import ./games
 import ./orchards
 import ./seasons
 import ./state { database }
+
+// Routes can only look inside a saved game through access.stet, whose claims say who may.
+claim never uses private_rows.read_as except [
+  access.view,
+  access.entry_to_change,
+  state.State.rules,
+]
 
 fn add_routes(edit router: http.Router<Text>) {
   accounts.add_routes(edit router)
   orchards.add_routes(edit router)
   buyers.add_routes(edit router)
   seasons.add_routes(edit router)
+  games.add_routes(edit router)
   router.health("/healthz", () => true)
 }
 

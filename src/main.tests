@@ -137,6 +137,48 @@ test "a season that makes no sense is refused, and the reply says where" {
   })
 }
 
+// Returns the game's path.
+fn start_game(player: TestClient, season: Str) -> Text {
+  "/games/{player.post("/games", json.object().put("season", season).finish()).text_at("id")}"
+}
+
+test "every player gets the same sample, however often they look" {
+  with_server(() => {
+    (season, ann, bo) = (add_season(log_in("meg")), sign_up("ann"), sign_up("bo"))
+    game = start_game(ann, season)
+    first = ann.get(game)
+    expect first.int_at("today.day") == 1 and first.text_at("orders.1.status") == "upcoming"
+    expect ["fancy", "choice", "cull"].sum(grade => first.int_at("today.sample.{grade}_mm.size"))
+      == 30
+    expect ann.get(game).json_at("today") == first.json_at("today")
+    expect bo.get(start_game(bo, season)).json_at("today") == first.json_at("today")
+  })
+}
+
+test "a manager can look at a game, but only its player can delete it" {
+  with_server(() => {
+    (meg, ann, bo) = (log_in("meg"), sign_up("ann"), sign_up("bo"))
+    game = start_game(ann, add_season(meg))
+    expect meg.get(game).text_at("player") == "ann" and bo.get(game).status() == 404
+    expect ann.get("/games").int_at("items.size") == 1
+      and bo.get("/games").int_at("items.size") == 0
+    expect meg.delete(game).status() == 404 and bo.delete(game).status() == 404
+    expect ann.delete(game).status() == 204 and ann.get(game).status() == 404
+  })
+}
+
+test "a season can be deleted only when it has no games" {
+  with_server(() => {
+    (meg, ann) = (log_in("meg"), sign_up("ann"))
+    season = add_season(meg)
+    game = start_game(ann, season)
+    expect meg.delete("/seasons/{season}").status() == 409
+    expect ann.delete(game).status() == 204
+    expect meg.delete("/seasons/{season}").status() == 204
+    expect ann.post("/games", json.object().put("season", season).finish()).status() == 400
+  })
+}
+
 test "an old session needs the password to delete the account" {
   with_server(() => {
     ann = sign_up("ann")
@@ -149,11 +191,17 @@ test "an old session needs the password to delete the account" {
 // The tests below find each route by themselves, and copy the requests that are sent here.
 fn set_up_player(name: Str) -> Customer {
   (player, spare, meg) = (sign_up(name), log_in(name), log_in("meg"))
-  _ = add_season(meg)
+  _ = start_game(player, add_season(meg))
   Customer {
     people: [player],
     staff: [meg],
-    staff_only: ["/orchards/*", "/buyers/*"],
+    staff_only: [
+      "/orchards/*",
+      "/buyers/*",
+      "POST /seasons",
+      "DELETE /seasons/:id",
+      "/seasons/:id/standings",
+    ],
     refused: [(player, "POST DELETE /seasons/*")],
     leavers: [(spare, spare.new_request("POST", "/logout", ""))],
   }
@@ -161,7 +209,11 @@ fn set_up_player(name: Str) -> Customer {
 
 test "each route keeps players apart, and out of the manager's work" {
   set_time_limit(5m)
-  access_test.run(with_server, set_up_player, [:shared("/seasons/*")])
+  access_test.run(with_server, set_up_player, [
+    :shared("GET /seasons"),
+    :shared("GET /seasons/:id"),
+    :shared_input("POST /games", "season"),
+  ])
 }
 
 test "no sequence of requests breaks a rule" (seed: request_search.Seed) {

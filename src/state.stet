@@ -1,25 +1,52 @@
 // The stored data, and the rules that every change to it has to pass.
+import server/private_rows { Private }
 import server/saved_state { Tx }
 import server/store
 import ./access
 import ./fruit { Orchard }
+import ./game { Game }
 import ./market { Buyer }
 import ./season { Season }
+
+const max_games_per_player = 50
+
+// A player's entry in a season. Its row's owner is that player.
+pub data Entry { season: Text, player_name: Text, game: Game }
+
+// A standing is a season's id and the game's earnings in cents.
+pub data GameIndexes { player: store.Index<Text>, standing: store.Index<(Text, Int)> }
+
+pub GameIndexes is store.Indexes<Text, Private<Entry>> {
+  fn add_keys(edit self, _id: Text, row: Private<Entry>) {
+    @player.add(row.owner)
+    entry = row.read_for_index(@standing)
+    @standing.add((entry.season, entry.game.earnings.units))
+  }
+}
 
 pub type State {
   pub orchards: store.Table<Text, Orchard> = store.Table(),
   pub buyers: store.Table<Text, Buyer> = store.Table(),
   pub seasons: store.Table<Text, Season> = store.Table(),
+  pub games: store.Table<Text, Private<Entry>, store.InMemory, GameIndexes> = store.Table(),
 }
 
 pub State is store.Tables
 
 pub const database = saved_state.Database<State>.new()
 
-// What a manager defined belongs to the packhouse, and stays when they leave.
-pub fn State.remove_member(edit self, edit _tx: Tx, _member_id: Str) {
+pub fn State.season_of(self, entry: Entry) -> Season {
+  @seasons.get(entry.season) else panic("a season is kept while it has games")
+}
+
+pub fn State.remove_game(edit self, id: Str) { @games.remove(id) }
+
+// Deletes a removed member's games. The library calls it as that member. What a manager defined
+// belongs to the packhouse, and stays.
+pub fn State.remove_member(edit self, edit tx: Tx, _member_id: Str) {
   // A new table won't compile until it's listed here.
-  State { orchards: _, buyers: _, seasons: _ } = self
+  State { orchards: _, buyers: _, seasons: _, games: _ } = self
+  for id in @games.all_with_key(it => it.player, tx.user_id).keys() { @remove_game(id) }
 }
 
 pub State is saved_state.Stored {
@@ -27,7 +54,7 @@ pub State is saved_state.Stored {
 
   fn rules(before: State, after: State, edit tx: Tx) {
     // A new table won't compile until it's listed here.
-    State { orchards, buyers, seasons } = after
+    State { orchards, buyers, seasons, games } = after
 
     is_manager = access.is_manager(tx.role)
     by_manager = orchards.all_changes(before.orchards, (_, _, _) => is_manager)
@@ -38,5 +65,37 @@ pub State is saved_state.Stored {
     seasons_are_fixed =
       seasons.all_changes(before.seasons, (_, was, now) => was is none or now is none)
     tx.guard_rule("a season is never edited", seasons_are_fixed)
+
+    only_own_games = games.all_old_rows(before.games, row => row.owner == tx.user_id)
+      and games.all_new_values(before.games, row => row.owner, owner => owner == tx.user_id)
+    tx.guard_rule("only its player can change a game", only_own_games)
+
+    season_exists = games.all_new_values(
+      before.games,
+      row => row,
+      row => {
+        row.read(private_rows.read_as(row.owner)) is some(entry) and seasons.has(entry.season)
+      },
+    )
+
+    tx.guard_rule("a game has a season", season_exists)
+
+    // A request may break the rules from here on, and gets a 409 with the rule's message.
+    no_games_left = seasons.all_changes(before.seasons, (id, _, _) => {
+      seasons.has(id) or games.all_by(it => it.standing).under(id).count() == 0
+    })
+
+    tx.guard_rule(
+      "a season is kept while it has games",
+      no_games_left,
+      message: "This season has games.",
+    )
+
+    within_limit = games.count_by(it => it.player, tx.user_id) <= max_games_per_player
+    tx.guard_rule(
+      "a player's games are limited",
+      within_limit,
+      message: "You have too many games. Delete one first.",
+    )
   }
 }

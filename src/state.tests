@@ -6,7 +6,16 @@ fn starting_state() -> State {
   var state = State {}
   state.orchards.put("river", river_block)
   state.seasons.put("early", short_season)
+  put_game(edit state, "ann", "first")
   state
+}
+
+fn put_game(edit state: State, player: Str, id: Str, season: Str = "early") {
+  state.games.put(id, Private(player, Entry {
+    season,
+    player_name: player,
+    game: Game(short_season),
+  }))
 }
 
 // Returns whether the rules let `user_id` make this edit. Meg is the manager.
@@ -30,4 +39,27 @@ test "only a manager defines what's played" {
 test "a season is never edited" {
   expect not is_allowed("meg", state => _ =
     state.seasons.update("early", season => { season.seed = 8 }))
+}
+
+test "only its player can change a game" {
+  (user, may) = each(("ann", true), ("bo", false), ("meg", false), ("", false))
+  expect is_allowed(user, state => state.remove_game("first")) == may
+  expect is_allowed(user, state => put_game(edit state, "ann", "second")) == may
+}
+
+test "a game always has its season" {
+  expect not is_allowed("ann", state => put_game(edit state, "ann", "second", season: "late"))
+  expect not is_allowed("meg", state => state.seasons.remove("early"))
+}
+
+test "a player has at most 50 games" {
+  expect is_allowed("ann", state => for i in 2..=50 { put_game(edit state, "ann", "{i}") })
+  expect not is_allowed("ann", state => for i in 2..=51 { put_game(edit state, "ann", "{i}") })
+}
+
+test "a removed member's games are deleted, and nobody else's are" {
+  var state = starting_state(), tx = saved_state.fake_tx("ann", Moment.epoch())
+  put_game(edit state, "bo", "second")
+  state.remove_member(edit tx, "ann")
+  expect state.games.all().keys() == ["second"]
 }
