@@ -48,3 +48,17 @@ pub const short_season = Season {
 
 // Band 2 is the grocer's size range.
 pub fn plan_of(take outlets: List<Outlet>) -> Plan { Plan { boundaries_mm: [70, 80], outlets } }
+
+const flawless = Orchard {
+  ..river_block,
+  spread_mm: 0,
+  drift_mm: 0,
+  fancy_percent: 100,
+  choice_percent: 0,
+}
+
+// Each day has five and a half cartons of just what the grocer wants.
+pub const even_season = Season {
+  ..short_season,
+  days: List.filled(3, Picking { orchard: flawless, oranges: 55 }),
+}

@@ -3,7 +3,7 @@
 import server/store
 import ./fruit { Day, Orange }
 import ./line { Outcome, Setup }
-import ./market { Demand, Money }
+import ./market { Money }
 import ./plan { Plan }
 import ./season { Season }
 
@@ -22,7 +22,13 @@ pub data Earnings { cartons: Money, bonuses: Money, juice: Money }
 pub fn Earnings.total(self) -> Money { @cartons + @bonuses + @juice }
 
 // The record of a day. `shipped` is the game's, as it was at the end of that day.
-pub data Shift { plan: Plan, outcome: Outcome, shipped: List<Size>, earnings: Earnings }
+pub data Shift {
+  plan: Plan,
+  from_storage: Size,
+  outcome: Outcome,
+  shipped: List<Size>,
+  earnings: Earnings,
+}
 
 pub type TurnError = season_over | wrong_day(today: Day)
 
@@ -37,7 +43,7 @@ pub fn Game.today(self, season: Season) -> Day? {
 pub fn Game.play(edit self, season: Season, day: Day, plan: Plan) -> Shift {
   today = @today(season) else fail TurnError.season_over
   if day != today { fail TurnError.wrong_day(today) }
-  demands = @demands(season, day)
+  demands = season.demands(day, @shipped)
   plan.check(season.equipment, demands)
 
   // Storage is emptied onto the line ahead of the fresh fruit.
@@ -45,16 +51,13 @@ pub fn Game.play(edit self, season: Season, day: Day, plan: Plan) -> Shift {
   outcome = line.run(setup, @storage + season.crop(day))
   shipped = List.filled_by(@shipped.size, at => Size(@shipped[at] + outcome.cartons_for(at + 1)))
   earnings = earnings_of(season, outcome, shipped)
+  from_storage = @storage.size
 
   @days_played += 1
   @storage = outcome.stored
   @shipped = shipped
   @earnings += earnings.total()
-  Shift { plan, outcome, shipped, earnings }
-}
-
-fn Game.demands(self, season: Season, day: Day) -> List<Demand> {
-  List.filled_by(season.orders.size, at => season.orders[at].demand(day, @shipped[at]))
+  Shift { plan, from_storage, outcome, shipped, earnings }
 }
 
 // `shipped` includes this outcome's cartons.

@@ -1,20 +1,4 @@
-import ./fixtures { pack, plan_of, river_block, short_season, store_at }
-import ./fruit { Orchard }
-import ./season { Picking }
-
-const flawless = Orchard {
-  ..river_block,
-  spread_mm: 0,
-  drift_mm: 0,
-  fancy_percent: 100,
-  choice_percent: 0,
-}
-
-// Each day has five and a half cartons of just what the grocer wants.
-const even_season = Season {
-  ..short_season,
-  days: List.filled(3, Picking { orchard: flawless, oranges: 55 }),
-}
+import ./fixtures { even_season, pack, plan_of, store_at }
 
 test "an order is filled over two days, and its bonus is paid once" {
   var game = Game(even_season)

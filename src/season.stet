@@ -1,7 +1,7 @@
 // A season is the harvest that a manager sets for players. It has its own copies of its orchards
 // and buyers, so editing those doesn't change anyone's game.
 import ./fruit { CropSize, Day, Orange, Orchard, max_days }
-import ./market { Order, Price }
+import ./market { Demand, Order, Price }
 import ./names { Name }
 import ./plan { Equipment }
 
@@ -32,4 +32,9 @@ pub fn Season.crop(self, day: Day) -> List<Orange> {
 // first ones are a fair sample, and asking again shows nothing new.
 pub fn Season.sample(self, day: Day) -> List<Orange> {
   @crop(day).first_items(@sample_size).sorted_by(orange => orange.mm)
+}
+
+// Returns what each order will take on `day`, given how many cartons each has had.
+pub fn Season.demands(self, day: Day, shipped: [Size]) -> List<Demand> {
+  List.filled_by(@orders.size, at => @orders[at].demand(day, shipped[at]))
 }

@@ -1,0 +1,122 @@
+// What a player is told about a shift.
+import format
+import json { Json }
+import ./fruit { Day, Grade, Orange }
+import ./game { Earnings, Shift }
+import ./line { Outcome, OutletTally }
+import ./losses { Loss }
+import ./market { Money, OrderStatus }
+import ./numbering { numbered }
+import ./plan { Plan }
+import ./season { Season }
+
+pub data Report {
+  day: Int,
+  plan: Plan,
+  earned: Money,
+  earned_from: Earnings,
+  oranges: OrangeTotals,
+  orders: List<OrderResult>,
+  juice: JuiceTotals,
+  losses: List<Loss>,
+  outlets: List<OutletResult>,
+  bands: List<BandResult>,
+}
+
+pub Report is Json
+
+// The first two add up to the same as the next three.
+pub data OrangeTotals {
+  picked: Int,
+  from_storage: Int,
+  packed: Int,
+  stored: Int,
+  juiced: Int,
+  sent_around: Int,
+}
+
+pub data JuiceTotals { cull: Int, surplus: Int, lost: Int }
+
+// The numbers are of cartons, and `shipped` includes earlier days.
+pub data OrderResult {
+  order: Int,
+  buyer: Text,
+  status: OrderStatus,
+  shipped_today: Int,
+  shipped: Int,
+  ordered: Int,
+}
+
+pub data OutletResult { outlet: Int, cartons: Int, tally: format.Flat<OutletTally> }
+
+// Where one band's fruit of one grade went.
+pub data BandResult { band: Int, grade: Grade, packed: Int = 0, stored: Int = 0, juiced: Int = 0 }
+
+pub fn Report.new(season: Season, day: Day, shift: Shift) -> Report {
+  outcome = shift.outcome
+  breakdown = losses.break_down(outcome.juice, unmet: season.demands(day, shift.shipped))
+  Report {
+    day,
+    plan: shift.plan,
+    earned: shift.earnings.total(),
+    earned_from: shift.earnings,
+    oranges: OrangeTotals {
+      picked: season.picking(day).oranges,
+      from_storage: shift.from_storage,
+      packed: outcome.cartons.sum(carton => carton.oranges.size),
+      stored: outcome.stored.size,
+      juiced: outcome.juice.size,
+      sent_around: outcome.sent_around,
+    },
+    orders: order_results(season, day, shift),
+    juice: JuiceTotals {
+      cull: outcome.juice.count(juiced => juiced.reason is :cull),
+      surplus: breakdown.sum(loss => loss.surplus),
+      lost: breakdown.sum(loss => loss.lost),
+    },
+    losses: breakdown,
+    outlets: numbered(outcome.tallies, (outlet, tally) => {
+      cartons = outcome.cartons.count(carton => carton.outlet == outlet)
+      OutletResult { outlet, cartons, tally: format.Flat(tally) }
+    }),
+    bands: band_results(shift.plan, outcome),
+  }
+}
+
+fn order_results(season: Season, day: Day, shift: Shift) -> List<OrderResult> {
+  numbered(season.orders, (order, terms) => {
+    shipped = shift.shipped[order - 1]
+    OrderResult {
+      order,
+      buyer: terms.buyer.name,
+      status: terms.status(day + 1, shipped),
+      shipped_today: shift.outcome.cartons_for(order),
+      shipped,
+      ordered: terms.cartons,
+    }
+  })
+}
+
+// Has an item for each band and good grade that had any fruit.
+fn band_results(plan: Plan, outcome: Outcome) -> List<BandResult> {
+  var results = Map<(Int, Grade), BandResult>()
+  for carton in outcome.cartons {
+    for orange in carton.oranges { result_for(edit results, plan, orange).packed += 1 }
+  }
+
+  for orange in outcome.stored { result_for(edit results, plan, orange).stored += 1 }
+  for juiced in outcome.juice {
+    if juiced.reason is not :cull { result_for(edit results, plan, juiced.orange).juiced += 1 }
+  }
+
+  results.values().sorted_by(item => (item.band, item.grade is :choice))
+}
+
+fn result_for(
+  edit results: Map<(Int, Grade), BandResult>,
+  plan: Plan,
+  orange: Orange,
+) -> edit BandResult {
+  (band, grade) = (plan.band_of(orange), orange.grade)
+  results.get_or_insert((band, grade), BandResult { band, grade })
+}
