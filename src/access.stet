@@ -4,6 +4,7 @@ import error
 import server/http
 import server/private_rows { Private }
 import server/saved_state { Tx }
+import ./game { Shift }
 import ./state { Entry, State }
 
 // Managers are the server's staff. Everyone who signs in may play.
@@ -21,6 +22,10 @@ pub fn view<T: Copy + Owned>(caller: http.SignedIn<Text>, stored: Private<T>) ->
 // A game that the caller may not see gets 404, as if it didn't exist.
 pub fn entry_to_view(state: State, caller: http.SignedIn<Text>, id: Str) -> Entry {
   error.found(view(caller, error.found(state.games.get(id))))
+}
+
+pub fn shift_to_view(state: State, caller: http.SignedIn<Text>, game_id: Str, day: Int) -> Shift {
+  error.found(view(caller, error.found(state.shifts.get((game_id, day)))))
 }
 
 // Anyone but its player gets 404.

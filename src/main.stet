@@ -16,6 +16,7 @@ import ./buyers
 import ./games
 import ./orchards
 import ./seasons
+import ./shifts
 import ./state { database }
 
 // Routes can only look inside a saved game through access.stet, whose claims say who may.
@@ -31,6 +32,7 @@ fn add_routes(edit router: http.Router<Text>) {
   buyers.add_routes(edit router)
   seasons.add_routes(edit router)
   games.add_routes(edit router)
+  shifts.add_routes(edit router)
   router.health("/healthz", () => true)
 }
 

@@ -179,6 +179,95 @@ test "a season can be deleted only when it has no games" {
   })
 }
 
+const packing =
+  `{"boundaries_mm":[70,80],"outlets":[{"job":"pack","band":2,"order":1,"packers":10}]}`
+
+const storing = `{"boundaries_mm":[70,80],"outlets":[{"job":"store","band":2,"grade":"fancy"}]}`
+
+test "a player plays a season through, and a crash loses nothing" {
+  with_server(() => {
+    ann = sign_up("ann")
+    game = start_game(ann, add_season(log_in("meg")))
+    first = ann.post("{game}/shifts/1", storing)
+    stored = first.int_at("oranges.stored")
+    expect first.status() == 201 and stored > 0
+
+    kill()
+    start([])
+    expect ann.get("{game}/shifts/1").body == first.body
+    expect ann.get(game).int_at("storage.size") == stored
+    expect ann.get("{game}/shifts/2/oranges").status() == 404
+
+    second = ann.post("{game}/shifts/2", packing)
+    expect second.text_at("orders.0.status") == "filled"
+    expect second.json_at("earned_from.cartons") == "36.00"
+      and second.json_at("earned_from.bonuses") == "10.00"
+    oranges = ann.get("{game}/shifts/2/oranges")
+    expect oranges.int_at("cartons.size") == 8 and oranges.int_at("cartons.7.oranges.size") == 10
+    expect oranges.int_at("storage.size") == 0 and oranges.int_at("juice.size") == stored + 200 - 80
+
+    expect ann.post("{game}/shifts/3", storing).status() == 201
+    expect ann.get(game).json_at("today") == "null"
+    expect ann.get(game).text_at("orders.1.status") == "missed"
+    expect ann.post("{game}/shifts/4", storing).text_at("error") == "season_over"
+  })
+}
+
+test "a bad plan or the wrong day is refused, and the game is as it was" {
+  with_server(() => {
+    ann = sign_up("ann")
+    game = start_game(ann, add_season(log_in("meg")))
+    before = ann.get(game).body
+    mistakes = [
+      ("[70,80]", "[80,70]", "boundaries_mm"),
+      (`"band":2`, `"band":4`, "outlets[0].band"),
+      (`"order":1`, `"order":2`, "outlets[0].order"),
+      (`"packers":10`, `"packers":0`, "outlets[0].packers"),
+      (`"packers":10`, `"packers":11`, "outlets"),
+    ]
+
+    for (good, bad, field) in mistakes {
+      reply = ann.post("{game}/shifts/1", packing.replace(good, bad))
+      expect reply.status() == 400 and reply.text_at("field") == field
+    }
+
+    expect ann.post("{game}/shifts/2", packing).text_at("error") == "wrong_day"
+    expect ann.get(game).body == before
+  })
+}
+
+test "a manager can look at a shift but not play one, and another player can do neither" {
+  with_server(() => {
+    (meg, ann, bo) = (log_in("meg"), sign_up("ann"), sign_up("bo"))
+    shift = "{start_game(ann, add_season(meg))}/shifts/1"
+    expect meg.post(shift, packing).status() == 404 and bo.post(shift, packing).status() == 404
+    expect ann.post(shift, packing).status() == 201
+    for path in [shift, "{shift}/oranges"] {
+      expect meg.get(path).status() == 200 and bo.get(path).status() == 404
+    }
+  })
+}
+
+test "the manager sees who has earned most, but not a player who has left" {
+  with_server(() => {
+    meg = log_in("meg")
+    season = add_season(meg)
+    for (name, packers) in [("ann", "1"), ("bo", "10"), ("cy", "2")] {
+      player = sign_up(name)
+      _ = player.post("{start_game(player, season)}/shifts/1", packing.replace("10", packers))
+    }
+
+    standings = "/seasons/{season}/standings"
+    first = meg.get("{standings}?limit=2")
+    expect first.int_at("items.size") == 2
+    expect meg.get("{standings}?from={first.text_at("next")}").text_at("items.0.player") == "ann"
+
+    expect log_in("ann").delete("/me").status() == 204
+    wait(1m)
+    expect meg.get(standings).json_at("items") == first.json_at("items")
+  })
+}
+
 test "an old session needs the password to delete the account" {
   with_server(() => {
     ann = sign_up("ann")
@@ -191,7 +280,8 @@ test "an old session needs the password to delete the account" {
 // The tests below find each route by themselves, and copy the requests that are sent here.
 fn set_up_player(name: Str) -> Customer {
   (player, spare, meg) = (sign_up(name), log_in(name), log_in("meg"))
-  _ = start_game(player, add_season(meg))
+  game = start_game(player, add_season(meg))
+  _ = player.post("{game}/shifts/1", storing)
   Customer {
     people: [player],
     staff: [meg],

@@ -4,7 +4,7 @@ import server/saved_state { Tx }
 import server/store
 import ./access
 import ./fruit { Orchard }
-import ./game { Game }
+import ./game { Game, Shift }
 import ./market { Buyer }
 import ./season { Season }
 
@@ -29,6 +29,7 @@ pub type State {
   pub buyers: store.Table<Text, Buyer> = store.Table(),
   pub seasons: store.Table<Text, Season> = store.Table(),
   pub games: store.Table<Text, Private<Entry>, store.InMemory, GameIndexes> = store.Table(),
+  pub shifts: store.Table<(Text, Int), Private<Shift>> = store.Table(),  // by game and day
 }
 
 pub State is store.Tables
@@ -39,13 +40,16 @@ pub fn State.season_of(self, entry: Entry) -> Season {
   @seasons.get(entry.season) else panic("a season is kept while it has games")
 }
 
-pub fn State.remove_game(edit self, id: Str) { @games.remove(id) }
+pub fn State.remove_game(edit self, id: Str) {
+  @games.remove(id)
+  _ = @shifts.remove_range(:under(id))
+}
 
 // Deletes a removed member's games. The library calls it as that member. What a manager defined
 // belongs to the packhouse, and stays.
 pub fn State.remove_member(edit self, edit tx: Tx, _member_id: Str) {
   // A new table won't compile until it's listed here.
-  State { orchards: _, buyers: _, seasons: _, games: _ } = self
+  State { orchards: _, buyers: _, seasons: _, games: _, shifts: _ } = self
   for id in @games.all_with_key(it => it.player, tx.user_id).keys() { @remove_game(id) }
 }
 
@@ -54,7 +58,7 @@ pub State is saved_state.Stored {
 
   fn rules(before: State, after: State, edit tx: Tx) {
     // A new table won't compile until it's listed here.
-    State { orchards, buyers, seasons, games } = after
+    State { orchards, buyers, seasons, games, shifts } = after
 
     is_manager = access.is_manager(tx.role)
     by_manager = orchards.all_changes(before.orchards, (_, _, _) => is_manager)
@@ -68,16 +72,25 @@ pub State is saved_state.Stored {
 
     only_own_games = games.all_old_rows(before.games, row => row.owner == tx.user_id)
       and games.all_new_values(before.games, row => row.owner, owner => owner == tx.user_id)
+      and shifts.all_old_rows(before.shifts, row => row.owner == tx.user_id)
+      and shifts.all_new_values(before.shifts, row => row.owner, owner => owner == tx.user_id)
     tx.guard_rule("only its player can change a game", only_own_games)
 
-    season_exists = games.all_new_values(
-      before.games,
-      row => row,
-      row => {
-        row.read(private_rows.read_as(row.owner)) is some(entry) and seasons.has(entry.season)
-      },
-    )
+    shifts_are_final =
+      shifts.all_changes(before.shifts, ((id, _), was, _) => was is none or not games.has(id))
+    tx.guard_rule("a shift goes only with its game, and is never edited", shifts_are_final)
 
+    one_shift_a_day = games.all_changes(before.games, (id, _, row) => {
+      shifts.count_under(id) == days_played(row)
+    })
+      and shifts.all_changes(before.shifts, ((id, day), _, now) => {
+        now is none or 1 <= day <= days_played(games.get(id))
+      })
+
+    tx.guard_rule("a game has one shift for each day played", one_shift_a_day)
+
+    season_exists =
+      games.all_new_values(before.games, row => entry_in(row).season, id => seasons.has(id))
     tx.guard_rule("a game has a season", season_exists)
 
     // A request may break the rules from here on, and gets a 409 with the rule's message.
@@ -98,4 +111,15 @@ pub State is saved_state.Stored {
       message: "You have too many games. Delete one first.",
     )
   }
+}
+
+// A game that doesn't exist has no days.
+fn days_played(game_row: Private<Entry>?) -> Int {
+  row = game_row else return 0
+  entry_in(row).game.days_played
+}
+
+// This reads anyone's game, so the claim in main.stet lets only the rules call it.
+fn entry_in(row: Private<Entry>) -> Entry {
+  row.read(private_rows.read_as(row.owner)) else panic("a row's owner can read it")
 }

@@ -1,13 +1,24 @@
 // These tests break each rule in `State.rules` on purpose. The routes never do, so nothing else
 // would notice if a rule were weakened or removed.
-import ./fixtures { grocer, river_block, short_season }
+import ./fixtures { grocer, pack, plan_of, river_block, short_season }
+import ./fruit { Day }
 
 fn starting_state() -> State {
   var state = State {}
   state.orchards.put("river", river_block)
   state.seasons.put("early", short_season)
   put_game(edit state, "ann", "first")
+  shift = play_first_game(edit state, 1)
+  state.shifts.put(("first", 1), shift)
   state
+}
+
+// Moves Ann's game on by a day, and returns the shift without saving it.
+fn play_first_game(edit state: State, day: Day) -> Private<Shift> {
+  var entry = entry_in(state.games.get("first") else panic("Ann has a game"))
+  shift = entry.game.play(short_season, day, plan_of([]))
+  state.games.put("first", Private("ann", entry))
+  Private("ann", shift)
 }
 
 fn put_game(edit state: State, player: Str, id: Str, season: Str = "early") {
@@ -47,6 +58,27 @@ test "only its player can change a game" {
   expect is_allowed(user, state => put_game(edit state, "ann", "second")) == may
 }
 
+test "a shift that has been played can't be rewritten or removed" {
+  expect not is_allowed("ann", state => state.shifts.remove(("first", 1)))
+  expect not is_allowed("ann", state => {
+    var replay = Game(short_season)
+    shift = replay.play(short_season, 1, plan_of([pack(2, 1)]))
+    state.shifts.put(("first", 1), Private("ann", shift))
+  })
+}
+
+test "a game has one shift for each day played" {
+  expect not is_allowed("ann", state => _ = play_first_game(edit state, 2))
+  expect not is_allowed("ann", state => state.games.remove("first"))
+  saved_as = each(2, 3)
+  allowed = is_allowed("ann", state => {
+    shift = play_first_game(edit state, 2)
+    state.shifts.put(("first", saved_as), shift)
+  })
+
+  expect allowed == (saved_as == 2)
+}
+
 test "a game always has its season" {
   expect not is_allowed("ann", state => put_game(edit state, "ann", "second", season: "late"))
   expect not is_allowed("meg", state => state.seasons.remove("early"))
@@ -61,5 +93,5 @@ test "a removed member's games are deleted, and nobody else's are" {
   var state = starting_state(), tx = saved_state.fake_tx("ann", Moment.epoch())
   put_game(edit state, "bo", "second")
   state.remove_member(edit tx, "ann")
-  expect state.games.all().keys() == ["second"]
+  expect state.games.all().keys() == ["second"] and state.shifts.size() == 0
 }

@@ -1,0 +1,76 @@
+// The routes for playing a shift and looking back at it.
+import error
+import json { Json }
+import server/http { Created, Reply, Request, Response, SignedIn }
+import server/private_rows { Private }
+import server/verbs { Verbs }
+import ./access
+import ./api { bad_field }
+import ./fruit { Day, Orange }
+import ./game { TurnError }
+import ./line { Carton, Juiced }
+import ./plan { Plan, PlanError }
+import ./report { Report }
+import ./state { database }
+
+pub fn add_routes(edit router: http.Router<Text>) {
+  // allow(mass-assignment): A player sets every field of a plan.
+  router.write("POST /games/:id/shifts/:day", play)
+  router.read("GET /games/:id/shifts/:day", show_report)
+  router.read("GET /games/:id/shifts/:day/oranges", show_oranges)
+}
+
+fn play(caller: SignedIn<Text>, request: Request, id: Str, day: Day, plan: Plan) -> Response {
+  database.write(request, caller, (state, tx) => {
+    var entry = access.entry_to_change(state, tx, id)
+    season = state.season_of(entry)
+    shift = entry.game.play(season, day, plan) catch e {
+      match e {
+        TurnError(reason) => fail turn_refusal(reason)
+        PlanError(reason) => fail plan_refusal(reason)
+      }
+    }
+
+    report = Report(season, day, shift)
+    state.games.put(id, Private(tx.user_id, entry))
+    state.shifts.insert((id, Int(day)), Private(tx.user_id, shift))
+    Created(report).respond()
+  })
+}
+
+fn turn_refusal(reason: TurnError) -> error.Error {
+  match reason {
+    :season_over => error.conflict("the season is over", code: "season_over")
+    :wrong_day(today) => error.conflict("the next shift is day {today}", code: "wrong_day")
+  }
+}
+
+fn plan_refusal(reason: PlanError) -> error.Error {
+  match reason {
+    :boundaries_out_of_order =>
+      bad_field("boundaries_mm", "each must be larger than the one before")
+    :too_many_outlets => bad_field("outlets", "the line doesn't have that many")
+    :too_many_packers => bad_field("outlets", "the crew doesn't have that many packers")
+    :no_such_band(outlet) =>
+      bad_field("outlets[{outlet - 1}].band", "the boundaries make no such band")
+    :order_not_open(outlet) =>
+      bad_field("outlets[{outlet - 1}].order", "isn't an order that's open today")
+  }
+}
+
+fn show_report(caller: SignedIn<Text>, request: Request, id: Str, day: Day) -> Report {
+  database.read(request, state => {
+    season = state.season_of(access.entry_to_view(state, caller, id))
+    Report(season, day, access.shift_to_view(state, caller, id, day))
+  })
+}
+
+// Where each orange of a shift ended up.
+data Destinations is Json { cartons: List<Carton>, storage: List<Orange>, juice: List<Juiced> }
+
+fn show_oranges(caller: SignedIn<Text>, request: Request, id: Str, day: Day) -> Destinations {
+  database.read(request, state => {
+    outcome = access.shift_to_view(state, caller, id, day).outcome
+    Destinations { cartons: outcome.cartons, storage: outcome.stored, juice: outcome.juice }
+  })
+}
