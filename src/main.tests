@@ -1,8 +1,10 @@
 // These tests run the real server on a simulated network, disk and clock.
 import json
+import tasks
 import server/access_test { Customer }
 import server/request_search
-import server/scenarios { TestClient, anonymous, as_user, day, kill, start, wait }
+import server/scenarios { Reply, TestClient, anonymous, as_user, day, kill, start, wait }
+import server/two_worlds
 import ./fixtures { grocer, river_block }
 
 with scenarios
@@ -277,6 +279,60 @@ test "an old session needs the password to delete the account" {
   })
 }
 
+test "when two plans race for one day, only one is played" {
+  with_server(() => {
+    ann = sign_up("ann")
+    game = start_game(ann, add_season(log_in("meg")))
+    plans = [packing, storing]
+    replies =
+      simulate(only: [], () => tasks.map_index(2, at => ann.post("{game}/shifts/1", plans[at])))
+    by_status = replies.sorted_by(reply => reply.status())
+    expect by_status.map(reply => reply.status()) == [201, 409]
+    expect ann.get("{game}/shifts/1").body == by_status[0].body
+    expect ann.get(game).json_at("earnings") == by_status[0].json_at("earned")
+  })
+}
+
+test "a game can't start in a season that's being deleted" {
+  with_server(() => {
+    (meg, ann) = (log_in("meg"), sign_up("ann"))
+    season = add_season(meg)
+    body = json.object().put("season", season).finish()
+    statuses = simulate(only: [], () => tasks.map_index(2, at => {
+      if at == 0 {
+        ann.post("/games", body).status()
+      } else {
+        meg.delete("/seasons/{season}").status()
+      }
+    }))
+
+    expect statuses == [201, 409] or statuses == [400, 204]
+  })
+}
+
+fn play_first_day(player: TestClient, game: Str) -> Reply {
+  player.with_header("idempotency-key", "day-1").post("{game}/shifts/1", packing)
+}
+
+test "whatever fails, an acknowledged shift is kept and a retry doesn't pay twice" {
+  with_server(() => {
+    (season, players) = (add_season(log_in("meg")), [sign_up("ann"), sign_up("bo")])
+    paths = players.map(player => start_game(player, season))
+    replies = simulate(() => tasks.map_index(2, at => play_first_day(players[at], paths[at])))
+
+    for at, player in players {
+      if replies[at].end is :status(201) {
+        expect player.get("{paths[at]}/shifts/1").body == replies[at].body
+      }
+
+      retry = play_first_day(player, paths[at])
+      game = player.get(paths[at])
+      expect retry.status() == 201 and game.int_at("days_played") == 1
+      expect game.json_at("earnings") == retry.json_at("earned")
+    }
+  })
+}
+
 // The tests below find each route by themselves, and copy the requests that are sent here.
 fn set_up_player(name: Str) -> Customer {
   (player, spare, meg) = (sign_up(name), log_in(name), log_in("meg"))
@@ -308,4 +364,14 @@ test "each route keeps players apart, and out of the manager's work" {
 
 test "no sequence of requests breaks a rule" (seed: request_search.Seed) {
   request_search.run(with_server, seed, set_up_player)
+}
+
+// This tries each word of the scene in each input of each route, so keep the scene short.
+test "another player can't tell that Ann has started a game" {
+  set_time_limit(5m)
+  two_worlds.run(with_server, worlds => {
+    (ann, bo) = (sign_up("ann"), sign_up("bo"))
+    body = json.object().put("season", add_season(log_in("meg"))).finish()
+    _ = worlds.secretly(owner: ann, outsiders: [bo, anonymous()], () => ann.post("/games", body))
+  })
 }
