@@ -134,7 +134,7 @@ fn Setup.matches(self, at: Int, orange: Orange) -> Bool {
     :store(storing) => storing.grade
   }
 
-  orange.grade == grade and @plan.band_of(orange) == outlet.band()
+  orange.grade == grade and @plan.is_in_band(outlet.band(), orange)
 }
 
 // An outlet closes for the rest of the shift once its order is filled, or the storage is.

@@ -56,6 +56,12 @@ pub fn Plan.band_of(self, orange: Orange) -> Int {
   1 + @boundaries_mm.count(boundary => boundary <= orange.mm)
 }
 
+// The line asks this of each orange at each outlet, so it looks at just the band's two ends.
+pub fn Plan.is_in_band(self, band: Int, orange: Orange) -> Bool {
+  (band == 1 or @boundaries_mm[band - 2] <= orange.mm)
+    and (band == @band_count() or orange.mm < @boundaries_mm[band - 1])
+}
+
 // A case that's about one outlet holds that outlet's number.
 pub type PlanError =
   | boundaries_out_of_order

@@ -12,6 +12,17 @@ test "an orange on a boundary is in the larger band" {
   expect bands == [1, 1, 2, 2, 3, 3]
 }
 
+test "an orange is in just the band that it's reported in" (
+  sizes: List<Millimetres>,
+  orange: Orange,
+) {
+  var plan = Plan { boundaries_mm: sizes.sorted(), outlets: [] }
+  plan.boundaries_mm.dedup()
+  for band in 1..=plan.band_count() {
+    expect plan.is_in_band(band, orange) == (band == plan.band_of(orange))
+  }
+}
+
 test "a plan may use all of the line, or none of it" {
   check_plan([70, 80], [pack(1, 1, packers: 2), pack(3, 1, packers: 3)])
   check_plan([], [pack(1, 1, packers: 5), store_at(1, :choice)])

@@ -1,5 +1,5 @@
-// Checks the built server, with real sockets and files. It runs in an empty folder, with the
-// program's path in PROGRAM, a free port in PORT, and its address in URL.
+// Plays the largest seasons on the built server, with real sockets and files. It runs in an empty
+// folder, with the program's path in PROGRAM, a free port in PORT, and its address in URL.
 import exec
 import json { Json }
 import settings
@@ -9,7 +9,12 @@ import web
 data Login is Json { name: Text, password: Text }
 data Session is Json { token: Text }
 data Saved is Json { id: Text }
-data Listed is Json { items: List<Saved> }
+data Picking is Json { orchard: Text, oranges: Int }
+data Order is Json { buyer: Text, cartons: Int }
+data Outlet { job: Text, band: Int, order: Int? = none, packers: Int? = none, grade: Text? = none }
+data Plan is Json { boundaries_mm: List<Int>, outlets: List<Outlet> }
+data Totals { from_storage: Int, packed: Int, stored: Int, juiced: Int }
+data Report is Json { oranges: Totals }
 
 // Starts the server, and waits until it says that it's ready.
 fn start() -> exec.Child {
@@ -38,17 +43,80 @@ fn log_in() -> web.Client {
   api
 }
 
+// Has as much of everything as is allowed. Every orange is the same, so that all of them compete
+// for every outlet, and each one fills a carton.
+fn start_largest_game(api: web.Client, packing_ticks: Int) -> Text {
+  orchard = api.post_json<Saved>(
+    "/orchards",
+    `{"name":"Even","mean_mm":76,"spread_mm":0,"fancy_percent":100,"choice_percent":0}`,
+  )
+
+  buyer = api.post_json<Saved>(
+    "/buyers",
+    `{"name":"Gifts","carton_price":1000000,"carton":{"grade":"fancy","count":1,"min_mm":1,"max_mm":255}}`,
+  )
+
+  equipment = json.object()
+    .put("outlets", 24)
+    .put("packers", 200)
+    .put("packing_ticks", packing_ticks)
+    .put("table_size", 1)
+    .put("max_laps", 10)
+    .put("storage_size", 5_000)
+    .put("shelf_days", 30)
+  body = json.object()
+    .put("name", "Largest")
+    .object("equipment", equipment)
+    .put("days", List.filled(30, Picking { orchard: orchard.id, oranges: 10_000 }))
+    .put("orders", List.filled(100, Order { buyer: buyer.id, cartons: 1_000_000 }))
+  season = api.post_json<Saved>("/seasons", body.finish())
+  api.post_json<Saved>("/games", json.object().put("season", season.id).finish()).id
+}
+
+// Band 77 is the 76 mm fruit. The last outlet stores what the others leave.
+fn largest_plan() -> Plan {
+  var outlets =
+    List.filled_by(23, at => Outlet { job: "pack", band: 77, order: 100 - at, packers: 1 })
+  outlets.push(Outlet { job: "store", band: 77, grade: "fancy" })
+  Plan { boundaries_mm: List.filled_by(255, at => at + 1), outlets }
+}
+
+fn play_through(api: web.Client, game: Str) {
+  var slowest = 0s
+  for day in 1..=30 {
+    started = Clock.monotonic()
+    totals =
+      api.post_json<Report>("/games/{game}/shifts/{day}", json.encode(largest_plan())).oranges
+    slowest = max(slowest, Clock.monotonic() - started)
+    if totals.packed + totals.stored + totals.juiced != 10_000 + totals.from_storage {
+      panic("the oranges don't add up")
+    }
+  }
+
+  Console.print("The slowest shift took {slowest}.")
+}
+
+fn last_oranges(api: web.Client, game: Str) -> Text {
+  api.get_json<json.RawJson>("/games/{game}/shifts/30/oranges").text()
+}
+
 fn main() {
   var server = start()
   api = log_in()
-  orchard = api.post_json<Saved>(
-    "/orchards",
-    `{"name":"River Block","mean_mm":76,"spread_mm":6,"fancy_percent":100,"choice_percent":0}`,
-  )
 
-  _ = exec.stop(server, :kill, 0s)
-  server = start()
-  if api.get_json<Listed>("/orchards").items != [orchard] { panic("the orchard is lost") }
+  // The fastest packers make the most cartons, and the slowest send the most fruit around.
+  for packing_ticks in [1, 1_000] {
+    game = start_largest_game(api, packing_ticks)
+    play_through(api, game)
+    before = last_oranges(api, game)
+
+    _ = exec.stop(server, :kill, 0s)
+    server = start()
+    if last_oranges(api, game) != before { panic("the last shift is lost") }
+    _ = api.get("/games/{game}")
+    _ = api.get("/games/{game}/shifts/30")
+    _ = api.request("/games/{game}", web.Request { method: "DELETE" })
+  }
 
   // On Windows, :term is a kill.
   stopped = exec.stop(server, :term, 10s)
