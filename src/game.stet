@@ -41,6 +41,24 @@ pub fn Game.today(self, season: Season) -> Day? {
 
 // The player names the day, so that a plan that's sent twice isn't used for tomorrow as well.
 pub fn Game.play(edit self, season: Season, day: Day, plan: Plan) -> Shift {
+  // Every orange that was picked today or came out of storage ends up in exactly one place, and
+  // what's stored is there tomorrow.
+  claim if succeeds {
+    every orange: Orange {
+      result.outcome.places_of(orange)
+        == (old @storage).count_of(orange) + season.crop(day).count_of(orange)
+    }
+  }
+
+  claim if succeeds { @storage == result.outcome.stored }
+
+  // Each day is played once and in order, and a refusal changes nothing.
+  claim if succeeds {
+    day == old @days_played + 1 and @days_played == day
+  } else {
+    identical(self, old self)
+  }
+
   today = @today(season) else fail TurnError.season_over
   if day != today { fail TurnError.wrong_day(today) }
   demands = season.demands(day, @shipped)

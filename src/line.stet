@@ -32,18 +32,32 @@ pub fn Outcome.cartons_for(self, order: Int) -> Size {
   @cartons.count(carton => carton.order == order)
 }
 
+// How many places hold this orange, among the cartons, the storage and the juice bin.
+pub spec fn Outcome.places_of(self, orange: Orange) -> Int {
+  @cartons.sum(carton => carton.oranges.count_of(orange))
+    + @stored.count_of(orange)
+    + @juice.count(juiced => juiced.orange == orange)
+}
+
 // What stays the same throughout a shift. The plan has passed `Plan.check`.
 pub data Setup { day: Day, equipment: Equipment, plan: Plan, demands: List<Demand> }
 
 pub fn run(setup: Setup, oranges: [Orange]) -> Outcome {
+  // No orange is lost, made up or put in two places.
+  claim every orange: Orange { result.places_of(orange) == oranges.count_of(orange) }
+
   var line = Line(setup), belt = copy oranges
   for lap in 0..setup.equipment.max_laps {
+    invariant every orange: Orange {
+      line.places_of(orange) + belt.count_of(orange) == oranges.count_of(orange)
+    }
+
     if lap > 0 { line.outcome.sent_around += belt.size }
     belt = line.run_lap(setup, belt)
   }
 
   line.outcome.juice_all(belt, :overflow)
-  for carton in line.open_cartons { line.outcome.juice_all(carton, :part_carton) }
+  line.outcome.juice_part_cartons(line.open_cartons)
   line.outcome
 }
 
@@ -60,6 +74,10 @@ type Line {
   outcome: Outcome,
 }
 
+spec fn Line.places_of(self, orange: Orange) -> Int {
+  @outcome.places_of(orange) + @open_cartons.sum(carton => carton.count_of(orange))
+}
+
 fn Line.new(setup: Setup) -> Line {
   outlets = setup.plan.outlets.size
   Line {
@@ -73,10 +91,19 @@ fn Line.new(setup: Setup) -> Line {
 // Returns the overflow. Tables start each lap empty, since packers catch up while it's carried
 // back.
 fn Line.run_lap(edit self, setup: Setup, belt: [Orange]) -> List<Orange> {
+  claim every item: Orange {
+    @places_of(item) + result.count_of(item) == (old self).places_of(item) + belt.count_of(item)
+  }
+
   for edit backlog in @backlogs { backlog = 0 }
 
   var overflow = List<Orange>()
-  for orange in belt {
+  for passed, orange in belt {
+    invariant every item: Orange {
+      @places_of(item) + overflow.count_of(item)
+        == (old self).places_of(item) + belt[..passed].count_of(item)
+    }
+
     @pass(setup, orange, edit overflow)
     for at, outlet in setup.plan.outlets {
       @backlogs[at] = max(@backlogs[at] - outlet.packers(), 0)
@@ -88,6 +115,11 @@ fn Line.run_lap(edit self, setup: Setup, belt: [Orange]) -> List<Orange> {
 
 // Carries one orange past the outlets.
 fn Line.pass(edit self, setup: Setup, orange: Orange, edit overflow: List<Orange>) {
+  claim every item: Orange {
+    @places_of(item) + overflow.count_of(item)
+      == (old self).places_of(item) + (old overflow).count_of(item) + [orange].count_of(item)
+  }
+
   match @route(setup, orange) {
     :outlet(at) => {
       @count_turned_away(setup, orange, passed: at)
@@ -158,6 +190,10 @@ fn Line.count_turned_away(edit self, setup: Setup, orange: Orange, passed: Size)
 }
 
 fn Line.drop_at(edit self, setup: Setup, at: Size, orange: Orange) {
+  claim every item: Orange {
+    @places_of(item) == (old self).places_of(item) + [orange].count_of(item)
+  }
+
   @outcome.tallies[at].taken += 1
   match setup.plan.outlets[at] {
     :store(_) => @outcome.stored.push(orange)
@@ -172,6 +208,8 @@ fn Line.drop_at(edit self, setup: Setup, at: Size, orange: Orange) {
 }
 
 fn Line.close_carton(edit self, setup: Setup, at: Size, order: Int) {
+  claim every item: Orange { @places_of(item) == (old self).places_of(item) }
+
   oranges = replace(edit @open_cartons[at], [])
   if setup.demands[order - 1].carton.accepts(oranges) {
     @outcome.cartons.push(Carton { order, outlet: at + 1, oranges })
@@ -183,5 +221,30 @@ fn Line.close_carton(edit self, setup: Setup, at: Size, order: Int) {
 }
 
 fn Outcome.juice_all(edit self, oranges: [Orange], reason: JuiceReason) {
-  for orange in oranges { @juice.push(Juiced { orange, reason }) }
+  claim every item: Orange {
+    @places_of(item) == (old self).places_of(item) + oranges.count_of(item)
+  }
+
+  for at, orange in oranges {
+    invariant every item: Orange {
+      @places_of(item) == (old self).places_of(item) + oranges[..at].count_of(item)
+    }
+
+    @juice.push(Juiced { orange, reason })
+  }
+}
+
+fn Outcome.juice_part_cartons(edit self, cartons: [List<Orange>]) {
+  claim every item: Orange {
+    @places_of(item) == (old self).places_of(item) + cartons.sum(carton => carton.count_of(item))
+  }
+
+  for at, oranges in cartons {
+    invariant every item: Orange {
+      @places_of(item)
+        == (old self).places_of(item) + cartons[..at].sum(carton => carton.count_of(item))
+    }
+
+    @juice_all(oranges, :part_carton)
+  }
 }
