@@ -41,6 +41,8 @@ pub fn Game.today(self, season: Season) -> Day? {
 
 // The player names the day, so that a plan that's sent twice isn't used for tomorrow as well.
 pub fn Game.play(edit self, season: Season, day: Day, plan: Plan) -> Shift {
+  require @shipped.size == season.orders.size
+
   // Every orange that was picked today or came out of storage ends up in exactly one place, and
   // what's stored is there tomorrow.
   claim if succeeds {
@@ -51,6 +53,23 @@ pub fn Game.play(edit self, season: Season, day: Day, plan: Plan) -> Shift {
   }
 
   claim if succeeds { @storage == result.outcome.stored }
+
+  // A carton ships only as its buyer asked, and on one of its order's days.
+  claim if succeeds {
+    every carton in result.outcome.cartons {
+      season.orders.get(carton.order - 1) is some(order)
+        and carton.meets(order.buyer.carton)
+        and order.first_day <= day <= order.last_day
+    }
+  }
+
+  // Each carton is counted against its order, and no order gets too many.
+  claim if succeeds {
+    every at, order in season.orders {
+      @shipped[at] == (old @shipped)[at] + result.outcome.cartons_for(at + 1)
+        and @shipped[at] <= max(order.cartons, (old @shipped)[at])
+    }
+  }
 
   // Each day is played once and in order, and a refusal changes nothing.
   claim if succeeds {

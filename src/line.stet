@@ -1,10 +1,17 @@
 // The sorting line: runs one shift's oranges past the outlets, and says where each one ended up.
 import ./fruit { Day, Orange }
-import ./market { Demand }
+import ./market { CartonSpec, Demand }
 import ./plan { Equipment, Plan }
 
 // A carton that has shipped.
 pub data Carton { order: Int, outlet: Int, oranges: List<Orange> }
+
+pub spec fn Carton.meets(self, wanted: CartonSpec) -> Bool {
+  @oranges.size == wanted.count
+    and (every orange in @oranges { orange.grade == wanted.grade })
+    and @oranges.count(orange => orange.mm < wanted.min_mm or orange.mm > wanted.max_mm)
+      <= wanted.max_off_size
+}
 
 pub type JuiceReason =
   | cull
@@ -39,6 +46,14 @@ pub spec fn Outcome.places_of(self, orange: Orange) -> Int {
     + @juice.count(juiced => juiced.orange == orange)
 }
 
+// Each carton has the exact count and grade of the order that it's for, and no more off-size fruit
+// than that allows.
+pub spec fn Outcome.has_exact_cartons(self, demands: [Demand]) -> Bool {
+  every carton in @cartons {
+    1 <= carton.order <= demands.size and carton.meets(demands[carton.order - 1].carton)
+  }
+}
+
 // What stays the same throughout a shift. The plan has passed `Plan.check`.
 pub data Setup { day: Day, equipment: Equipment, plan: Plan, demands: List<Demand> }
 
@@ -46,8 +61,14 @@ pub fn run(setup: Setup, oranges: [Orange]) -> Outcome {
   // No orange is lost, made up or put in two places.
   claim every orange: Orange { result.places_of(orange) == oranges.count_of(orange) }
 
+  claim result.has_exact_cartons(setup.demands)
+
+  // No order gets more than it will take.
+  claim every at, demand in setup.demands { result.cartons_for(at + 1) <= demand.cartons }
+
   var line = Line(setup), belt = copy oranges
   for lap in 0..setup.equipment.max_laps {
+    invariant line.has_shipped_as_ordered(setup.demands)
     invariant every orange: Orange {
       line.places_of(orange) + belt.count_of(orange) == oranges.count_of(orange)
     }
@@ -78,6 +99,14 @@ spec fn Line.places_of(self, orange: Orange) -> Int {
   @outcome.places_of(orange) + @open_cartons.sum(carton => carton.count_of(orange))
 }
 
+spec fn Line.has_shipped_as_ordered(self, demands: [Demand]) -> Bool {
+  @outcome.has_exact_cartons(demands)
+    and @shipped.size == demands.size
+    and every at, demand in demands {
+      @outcome.cartons_for(at + 1) == @shipped[at] and @shipped[at] <= demand.cartons
+    }
+}
+
 fn Line.new(setup: Setup) -> Line {
   outlets = setup.plan.outlets.size
   Line {
@@ -91,6 +120,8 @@ fn Line.new(setup: Setup) -> Line {
 // Returns the overflow. Tables start each lap empty, since packers catch up while it's carried
 // back.
 fn Line.run_lap(edit self, setup: Setup, belt: [Orange]) -> List<Orange> {
+  proved require @has_shipped_as_ordered(setup.demands)
+  claim @has_shipped_as_ordered(setup.demands)
   claim every item: Orange {
     @places_of(item) + result.count_of(item) == (old self).places_of(item) + belt.count_of(item)
   }
@@ -99,6 +130,7 @@ fn Line.run_lap(edit self, setup: Setup, belt: [Orange]) -> List<Orange> {
 
   var overflow = List<Orange>()
   for passed, orange in belt {
+    invariant @has_shipped_as_ordered(setup.demands)
     invariant every item: Orange {
       @places_of(item) + overflow.count_of(item)
         == (old self).places_of(item) + belt[..passed].count_of(item)
@@ -115,6 +147,8 @@ fn Line.run_lap(edit self, setup: Setup, belt: [Orange]) -> List<Orange> {
 
 // Carries one orange past the outlets.
 fn Line.pass(edit self, setup: Setup, orange: Orange, edit overflow: List<Orange>) {
+  proved require @has_shipped_as_ordered(setup.demands)
+  claim @has_shipped_as_ordered(setup.demands)
   claim every item: Orange {
     @places_of(item) + overflow.count_of(item)
       == (old self).places_of(item) + (old overflow).count_of(item) + [orange].count_of(item)
@@ -190,6 +224,9 @@ fn Line.count_turned_away(edit self, setup: Setup, orange: Orange, passed: Size)
 }
 
 fn Line.drop_at(edit self, setup: Setup, at: Size, orange: Orange) {
+  require @is_open(setup, at)
+  proved require @has_shipped_as_ordered(setup.demands)
+  claim @has_shipped_as_ordered(setup.demands)
   claim every item: Orange {
     @places_of(item) == (old self).places_of(item) + [orange].count_of(item)
   }
@@ -208,6 +245,9 @@ fn Line.drop_at(edit self, setup: Setup, at: Size, orange: Orange) {
 }
 
 fn Line.close_carton(edit self, setup: Setup, at: Size, order: Int) {
+  require @shipped[order - 1] < setup.demands[order - 1].cartons
+  proved require @has_shipped_as_ordered(setup.demands)
+  claim @has_shipped_as_ordered(setup.demands)
   claim every item: Orange { @places_of(item) == (old self).places_of(item) }
 
   oranges = replace(edit @open_cartons[at], [])
