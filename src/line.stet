@@ -145,6 +145,29 @@ fn Line.run_lap(edit self, setup: Setup, belt: [Orange]) -> List<Orange> {
   overflow
 }
 
+// The orange is sound, is of the outlet's band and grade, and would fit there.
+spec fn Line.can_take(self, setup: Setup, at: Size, orange: Orange) -> Bool {
+  equipment = setup.equipment
+  outlet = setup.plan.outlets.get(at) else return false
+  backlog = @backlogs.get(at) else return false
+  is_wanted = match outlet {
+    :pack(packing) => setup.demands.get(packing.order - 1) is some(demand)
+      and orange.grade == demand.carton.grade
+      and @outcome.cartons_for(packing.order) < demand.cartons
+    :store(storing) =>
+      orange.grade == storing.grade and @outcome.stored.size < equipment.storage_size
+  }
+
+  is_wanted
+    and setup.plan.band_holds(outlet.band(), orange.mm)
+    and setup.day <= orange.day + equipment.shelf_days
+    and backlog + equipment.packing_ticks <= equipment.table_size * equipment.packing_ticks
+}
+
+spec fn Line.is_first_to_take(self, setup: Setup, at: Size, orange: Orange) -> Bool {
+  @can_take(setup, at, orange) and every earlier in 0..at { not @can_take(setup, earlier, orange) }
+}
+
 // Carries one orange past the outlets.
 fn Line.pass(edit self, setup: Setup, orange: Orange, edit overflow: List<Orange>) {
   proved require @has_shipped_as_ordered(setup.demands)
@@ -152,6 +175,12 @@ fn Line.pass(edit self, setup: Setup, orange: Orange, edit overflow: List<Orange
   claim every item: Orange {
     @places_of(item) + overflow.count_of(item)
       == (old self).places_of(item) + (old overflow).count_of(item) + [orange].count_of(item)
+  }
+
+  // The first matching outlet that has room takes it, and no other does.
+  claim every at in 0..@outcome.tallies.size {
+    @outcome.tallies[at].taken - (old @outcome).tallies[at].taken
+      == if (old self).is_first_to_take(setup, at, orange) { 1 } else { 0 }
   }
 
   match @route(setup, orange) {
@@ -170,11 +199,21 @@ fn Line.pass(edit self, setup: Setup, orange: Orange, edit overflow: List<Orange
 type Route = outlet(Size) | around | juice(JuiceReason)
 
 fn Line.route(self, setup: Setup, orange: Orange) -> Route {
+  proved require @has_shipped_as_ordered(setup.demands)
+  claim match result {
+    :outlet(at) => @is_first_to_take(setup, at, orange)
+    :around | :juice(_) => every at in 0..setup.plan.outlets.size {
+      not @can_take(setup, at, orange)
+    }
+  }
+
   if orange.grade is :cull { return :juice(:cull) }
   if setup.is_spoiled(orange) { return :juice(:spoiled) }
 
   var is_matched = false, may_get_room = false
   for at in 0..setup.plan.outlets.size {
+    invariant every earlier in 0..at { not @can_take(setup, earlier, orange) }
+
     if not setup.matches(at, orange) { continue }
     if @has_room(setup, at) { return :outlet(at) }
     is_matched = true
@@ -231,6 +270,13 @@ fn Line.drop_at(edit self, setup: Setup, at: Size, orange: Orange) {
     @places_of(item) == (old self).places_of(item) + [orange].count_of(item)
   }
 
+  // It goes into storage, or into this outlet's carton, which may then be closed.
+  claim match setup.plan.outlets[at] {
+    :store(_) => @outcome.stored == (old @outcome).stored + [orange]
+    :pack(_) =>
+      @open_cartons[at] == (old @open_cartons)[at] + [orange] or @open_cartons[at].is_empty()
+  }
+
   @outcome.tallies[at].taken += 1
   match setup.plan.outlets[at] {
     :store(_) => @outcome.stored.push(orange)
@@ -249,6 +295,12 @@ fn Line.close_carton(edit self, setup: Setup, at: Size, order: Int) {
   proved require @has_shipped_as_ordered(setup.demands)
   claim @has_shipped_as_ordered(setup.demands)
   claim every item: Orange { @places_of(item) == (old self).places_of(item) }
+
+  // A carton that the buyer would take is never thrown away.
+  spec closed = Carton { order, outlet: at + 1, oranges: (old @open_cartons)[at] }
+  claim if closed.meets(setup.demands[order - 1].carton) {
+    @outcome.cartons == (old @outcome).cartons + [closed]
+  }
 
   oranges = replace(edit @open_cartons[at], [])
   if setup.demands[order - 1].carton.accepts(oranges) {

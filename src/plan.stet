@@ -56,8 +56,17 @@ pub fn Plan.band_of(self, orange: Orange) -> Int {
   1 + @boundaries_mm.count(boundary => boundary <= orange.mm)
 }
 
+// A band runs from the boundary before it, if there's one, to just under the boundary after it.
+pub spec fn Plan.band_holds(self, band: Int, mm: Int) -> Bool {
+  1 <= band <= @boundaries_mm.size + 1
+    and (if @boundaries_mm.get(band - 2) is some(low) { low <= mm } else { true })
+    and (if @boundaries_mm.get(band - 1) is some(high) { mm < high } else { true })
+}
+
 // The line asks this of each orange at each outlet, so it looks at just the band's two ends.
 pub fn Plan.is_in_band(self, band: Int, orange: Orange) -> Bool {
+  claim result == @band_holds(band, orange.mm)
+
   (band == 1 or @boundaries_mm[band - 2] <= orange.mm)
     and (band == @band_count() or orange.mm < @boundaries_mm[band - 1])
 }
