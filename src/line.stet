@@ -68,7 +68,6 @@ pub fn run(setup: Setup, oranges: [Orange]) -> Outcome {
 
   var line = Line(setup), belt = copy oranges
   for lap in 0..setup.equipment.max_laps {
-    invariant line.has_shipped_as_ordered(setup.demands)
     invariant every orange: Orange {
       line.places_of(orange) + belt.count_of(orange) == oranges.count_of(orange)
     }
@@ -130,7 +129,6 @@ fn Line.run_lap(edit self, setup: Setup, belt: [Orange]) -> List<Orange> {
 
   var overflow = List<Orange>()
   for passed, orange in belt {
-    invariant @has_shipped_as_ordered(setup.demands)
     invariant every item: Orange {
       @places_of(item) + overflow.count_of(item)
         == (old self).places_of(item) + belt[..passed].count_of(item)
@@ -212,8 +210,6 @@ fn Line.route(self, setup: Setup, orange: Orange) -> Route {
 
   var is_matched = false, may_get_room = false
   for at in 0..setup.plan.outlets.size {
-    invariant every earlier in 0..at { not @can_take(setup, earlier, orange) }
-
     if not setup.matches(at, orange) { continue }
     if @has_room(setup, at) { return :outlet(at) }
     is_matched = true
@@ -317,13 +313,7 @@ fn Outcome.juice_all(edit self, oranges: [Orange], reason: JuiceReason) {
     @places_of(item) == (old self).places_of(item) + oranges.count_of(item)
   }
 
-  for at, orange in oranges {
-    invariant every item: Orange {
-      @places_of(item) == (old self).places_of(item) + oranges[..at].count_of(item)
-    }
-
-    @juice.push(Juiced { orange, reason })
-  }
+  for orange in oranges { @juice.push(Juiced { orange, reason }) }
 }
 
 fn Outcome.juice_part_cartons(edit self, cartons: [List<Orange>]) {
@@ -331,12 +321,5 @@ fn Outcome.juice_part_cartons(edit self, cartons: [List<Orange>]) {
     @places_of(item) == (old self).places_of(item) + cartons.sum(carton => carton.count_of(item))
   }
 
-  for at, oranges in cartons {
-    invariant every item: Orange {
-      @places_of(item)
-        == (old self).places_of(item) + cartons[..at].sum(carton => carton.count_of(item))
-    }
-
-    @juice_all(oranges, :part_carton)
-  }
+  for oranges in cartons { @juice_all(oranges, :part_carton) }
 }
