@@ -5,6 +5,7 @@
 - The spec makes count and grade exact, but not size. Here a buyer also gives a size range, and how many oranges in a carton may fall outside it. A carton with more goes to juice.
 - The spec doesn't say how fruit gets into storage. Here the player sends it there by an outlet. A part-filled carton is a leftover, and goes to juice.
 - Who may play? Here anyone who can reach the service may join. One server is one packhouse, whose managers share everything.
+- Are the standings an exam? Here they aren't: a player may replay a season whose fruit they've seen, and delete a poor game.
 
 ## What must always hold
 1. Every orange ends up in exactly one carton, in storage or in the juice bin.
@@ -14,3 +15,16 @@
 5. Each day is played once, in order, and its result never changes.
 6. Everyone who plays a season gets the same fruit, sample, crew and orders.
 7. Only I can play my game, and only I and the managers can see it. Only a manager defines orchards, buyers and seasons.
+
+## Other rules
+- A season keeps its orchards and buyers as they were when it was made. It can't be edited, and can be deleted only while it has no games.
+- Players never see a season's seed, or anything of an orchard but its name. Nobody can read a seed back.
+- Sampled oranges are part of the day's fruit, and run with it. Oranges are 20 to 200 mm.
+- A better grade doesn't stand in for the one that was ordered.
+- A plan is refused if it packs for an order that isn't open that morning. It may leave outlets and packers idle, even all of them.
+- An order is open all season unless it gives its days. One that's missed still pays for the cartons it got, and has no penalty.
+- Fruit that matches no outlet, or only closed ones, goes straight to juice and doesn't go around.
+- Fruit that's in storage when the season ends stays there, and earns nothing.
+- A report counts no more fruit as lost than the day's orders were short of, starting with the fruit that came closest to shipping. Fruit that only a later order could have used is surplus.
+- A player may keep 50 games. Deleting an account deletes its games, but not what a manager defined.
+- Someone else's game gets 404, as does a manager's attempt to play or delete it.
