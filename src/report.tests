@@ -1,6 +1,9 @@
 import ./fixtures { even_season, pack, plan_of, short_season, store_at }
+import ./fruit { CropSize, GoodGrade, Millimetres, Orchard }
 import ./game { Game }
+import ./market { Buyer, CartonSpec, Order, OrderSize }
 import ./plan { Outlet }
+import ./season { Picking }
 
 fn Game.report_on(edit self, season: Season, take outlets: List<Outlet>) -> Report {
   day = @today(season) else panic("the season is over")
@@ -45,4 +48,83 @@ test "a report's figures add up, whatever the fruit" (seed: Int) {
     expect report.bands.sum(band => band.juiced) == juice.surplus + juice.lost
     stored = oranges.stored
   }
+}
+
+const all_fancy = Orchard {
+  name: "All fancy",
+  mean_mm: 75,
+  spread_mm: 6,
+  fancy_percent: 100,
+  choice_percent: 0,
+}
+
+const idle_plan = Plan { boundaries_mm: [], outlets: [] }
+
+// Each carton holds 10 oranges.
+fn order_for(
+  cartons: OrderSize,
+  min_mm: Millimetres,
+  max_mm: Millimetres,
+  grade: GoodGrade = :fancy,
+) -> Order {
+  carton = CartonSpec { grade, count: 10, min_mm, max_mm }
+  buyer = Buyer { name: "Buyer", carton, carton_price: 10 }
+  Order { buyer, cartons, first_day: 1, last_day: 1, bonus: 0 }
+}
+
+fn one_day_report(take orders: List<Order>, plan: Plan, oranges: CropSize = 1_000) -> Report {
+  days: List<Picking> = [Picking { orchard: all_fancy, oranges }]
+  season = Season { ..short_season, seed: 1, days, orders }
+  var game = Game(season)
+  Report(season, 1, game.play(season, 1, plan))
+}
+
+fn Report.loss_figures(self) -> List<(line.JuiceReason, Size, Size)> {
+  @losses.map(loss => (loss.cause, loss.lost, loss.surplus))
+}
+
+// Runs the test once for each way to list the orders.
+fn listed_each_way(take orders: List<Order>) -> List<Order> {
+  for at in 1..orders.size { orders.swap(at, each(0..=at)) }
+  orders
+}
+
+test "a wide order leaves a narrow one the fruit that it needs" {
+  orders = listed_each_way([order_for(50, 60, 90), order_for(40, 76, 90)])
+  expect one_day_report(orders, idle_plan).loss_figures() == [(:no_outlet, 900, 100)]
+}
+
+test "a narrow order loses no more than the crop held of its sizes" {
+  orders = listed_each_way([order_for(50, 60, 90), order_for(60, 76, 90)])
+  expect one_day_report(orders, idle_plan).loss_figures() == [(:no_outlet, 947, 53)]
+}
+
+test "an order for the same sizes in another grade loses nothing" {
+  orders = listed_each_way([order_for(50, 60, 90), order_for(40, 76, 90, :choice)])
+  expect one_day_report(orders, idle_plan).loss_figures() == [(:no_outlet, 500, 500)]
+}
+
+test "orders whose sizes partly overlap share the fruit between them" {
+  orders = listed_each_way([order_for(30, 72, 80), order_for(40, 76, 90)])
+  expect one_day_report(orders, idle_plan).loss_figures() == [(:no_outlet, 700, 300)]
+}
+
+test "three orders whose sizes overlap share the fruit between them" {
+  orders = listed_each_way([order_for(30, 60, 90), order_for(30, 60, 75), order_for(30, 73, 78)])
+  expect one_day_report(orders, idle_plan).loss_figures() == [(:no_outlet, 900, 100)]
+}
+
+test "fruit of an earlier cause leaves room in the orders for a later cause's" {
+  plan = Plan { boundaries_mm: [76, 91], outlets: [pack(2, 2)] }
+  report = one_day_report([order_for(50, 60, 90), order_for(40, 76, 90)], plan)
+  expect report.orders[1].shipped_today == 14 and report.earned == 157.20
+  expect report.loss_figures()
+    == [(:no_outlet, 453, 100), (:overflow, 305, 0), (:part_carton, 2, 0)]
+  expect report.juice == JuiceTotals { cull: 0, surplus: 100, lost: 760 }
+}
+
+test "a hundred overlapping orders share the largest crop" {
+  orders = List.filled(50, order_for(10, 60, 90)) + List.filled(50, order_for(8, 76, 90))
+  expect one_day_report(orders, idle_plan, oranges: 10_000).loss_figures()
+    == [(:no_outlet, 9_000, 1_000)]
 }
