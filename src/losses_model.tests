@@ -1,0 +1,99 @@
+// Checks the losses against a slow search, which tries every way to share the fruit among the
+// orders.
+import random
+import ./fruit { Grade, Orange }
+import ./line { JuiceReason, Juiced }
+import ./losses
+import ./market { CartonSpec, Demand }
+
+const precedence: [JuiceReason; 6] = [
+  :failed_inspection,
+  :part_carton,
+  :overflow,
+  :spoiled,
+  :outlet_closed,
+  :no_outlet,
+]
+
+// `given` is how many oranges each order has had so far.
+fn best_sharing(oranges: [Orange], unmet: [Demand], edit given: List<Int>) -> Int {
+  orange = oranges.first() else return 0
+  var best = best_sharing(oranges[1..], unmet, edit given)
+  for at, demand in unmet {
+    wanted = demand.carton
+    fits = orange.grade == wanted.grade and wanted.min_mm <= orange.mm <= wanted.max_mm
+    if fits and given[at] < demand.cartons * wanted.count {
+      given[at] += 1
+      best = max(best, 1 + best_sharing(oranges[1..], unmet, edit given))
+      given[at] -= 1
+    }
+  }
+
+  best
+}
+
+// Returns each cause's lost and surplus fruit, in a report's order.
+fn model_figures(juice: [Juiced], unmet: [Demand]) -> List<(JuiceReason, Int, Int)> {
+  var figures = List<(JuiceReason, Int, Int)>()
+  for rank, cause in precedence {
+    so_far = juice.filter(item => precedence[..=rank].has(item.reason)).map(item => item.orange)
+    var given = List.filled(unmet.size, 0)
+    lost = best_sharing(so_far, unmet, edit given) - figures.sum(((_, earlier, _)) => earlier)
+    juiced = juice.count(item => item.reason == cause)
+    if juiced > 0 { figures.push((cause, lost, juiced - lost)) }
+  }
+
+  figures.sorted_by(((_, lost, _)) => -lost)
+}
+
+// Most are fancy, so that orders compete for fruit.
+fn random_grade(edit rng: random.Rng) -> Grade {
+  if rng.chance(0.8) { :fancy } else { :choice }
+}
+
+fn random_juiced(edit rng: random.Rng, min_mm: Int, max_mm: Int) -> Juiced {
+  reason = JuiceReason.all[rng.below(JuiceReason.all.size)]
+  grade = if reason is :cull { Grade.cull } else { random_grade(edit rng) }
+  mm = u8(rng.between(min_mm, max_mm))
+  Juiced { orange: Orange { day: 1, number: 1, mm, grade }, reason }
+}
+
+fn random_demand(edit rng: random.Rng, min_mm: Int, max_mm: Int, max_cartons: Int) -> Demand {
+  ends = List.filled_by(2, _ => u8(rng.between(min_mm, max_mm))).sorted()
+  (grade, count) = (random_grade(edit rng), rng.between(1, 2))
+  carton = CartonSpec {
+    grade,
+    count,
+    min_mm: ends[0],
+    max_mm: ends[1],
+    max_off_size: rng.below(count),
+  }
+
+  Demand { carton, cartons: rng.between(0, max_cartons) }
+}
+
+test "what's lost is the most that any sharing of the fruit could have used, cause by cause" {
+  for seed in 0..3_000 {
+    // There are only five sizes, so that ranges overlap and tie.
+    var rng = random.new(seed)
+    (low, high) = [(1, 5), (70, 74), (251, 255)][rng.below(3)]
+    juice = List.filled_by(rng.between(0, 8), _ => random_juiced(edit rng, low, high))
+    unmet =
+      List.filled_by(rng.between(0, 5), _ => random_demand(edit rng, low, high, max_cartons: 2))
+    expect losses.break_down(juice, unmet)
+        .map(loss => (loss.cause, Int(loss.lost), Int(loss.surplus)))
+      == model_figures(juice, unmet)
+  }
+}
+
+test "the way that orders are listed never changes a loss" {
+  for seed in 0..200 {
+    var rng = random.new(seed)
+    juice = List.filled_by(rng.between(0, 500), _ => random_juiced(edit rng, 60, 90))
+    var unmet =
+      List.filled_by(rng.between(2, 100), _ => random_demand(edit rng, 55, 95, max_cartons: 8))
+    as_listed = losses.break_down(juice, unmet)
+    rng.shuffle(edit unmet)
+    expect losses.break_down(juice, unmet) == as_listed
+  }
+}
