@@ -15,6 +15,8 @@
 5. Each day is played once, in order, and its result never changes.
 6. Everyone who plays a season gets the same fruit, sample, crew and orders.
 7. Only I can play my game, and only I and the managers can see it. Only a manager defines orchards, buyers and seasons.
+8. A report counts as lost all the juiced fruit that the day's orders could still have used, and no more.
+9. The way the manager happened to list the orders never changes any cause's lost or surplus.
 
 ## Other rules
 - A season keeps its orchards and buyers as they were when it was made. It can't be edited, and can be deleted only while it has no games.
@@ -25,6 +27,7 @@
 - An order is open all season unless it gives its days. One that's missed still pays for the cartons it got, and has no penalty.
 - Fruit that matches no outlet, or only closed ones, goes straight to juice and doesn't go around.
 - Fruit that's in storage when the season ends stays there, and earns nothing.
-- A report counts no more fruit as lost than the day's orders were short of, starting with the fruit that came closest to shipping. Fruit that only a later order could have used is surplus.
+- Fruit that only a later day's order could have used is surplus. So is fruit that only a buyer's allowance for off-size fruit would have let in.
+- A report's losses are worked out from the saved shift each time it's read, so they follow today's rule however old the shift is.
 - A player may keep 50 games. Deleting an account deletes its games, but not what a manager defined.
 - Someone else's game gets 404, as does a manager's attempt to play or delete it.

@@ -39,7 +39,9 @@ This needs curl and jq. [demo/season.sh](demo/season.sh) sets up a five-day seas
 - **Storage.** Stored fruit runs first the next day, and may be stored again. It spoils after `shelf_days` nights.
 - **Score.** You earn each carton's price, an order's bonus when you fill it, and a little for each orange that's juiced.
 
-A report splits the juice into `cull`, `lost` and `surplus`. Good fruit is lost if one of that day's orders ended the shift short of fruit like it. `losses` gives the causes with advice, and `outlets` and `bands` show where to look.
+A report splits the juice into `cull`, `lost` and `surplus`. `lost` is the most good oranges in the juice that the day's short orders could have used between them. An orange serves at most one order, whose grade and size range it has to fit, and an order uses no more than it ended the shift short of. The other good oranges are `surplus`.
+
+`losses` gives the causes with advice, costliest first, and `outlets` and `bands` show where to look. Fruit that came closest to shipping is counted first: `failed_inspection`, `part_carton`, `overflow`, `spoiled`, `outlet_closed`, then `no_outlet`. A cause's `lost` is what its fruit adds to the most that the orders could have used of the causes before it.
 
 ## Routes
 
@@ -76,4 +78,4 @@ It's also proved that a route can open a saved game or shift only for its player
 
 **Checked at run time,** on every change to the data: only a manager changes orchards, buyers and seasons, only its player changes a game, and a season or a played shift is never edited.
 
-**Only tested:** laps and the reasons for juice (against a separate model of the line), how fruit is grown and sampled, earnings, reports and their losses, the JSON, and races, crashes and disk faults. A script plays the largest seasons on the built server.
+**Only tested:** laps and the reasons for juice (against a separate model of the line), how fruit is grown and sampled, earnings, reports, their losses (against a search of every way to share a few oranges, and with the orders shuffled), the JSON, and races, crashes and disk faults. A script plays the largest seasons on the built server.

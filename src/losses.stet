@@ -1,11 +1,11 @@
 // Works out how much of a shift's juice was the player's doing.
 import json { Json }
-import ./fruit { Orange }
+import ./fruit { Grade }
 import ./line { JuiceReason, Juiced }
 import ./market { Demand }
 
-// The good fruit that went to juice for one reason. An orange is `lost` if one of the day's orders
-// ended the shift short of one like it. Otherwise it's `surplus`.
+// The good fruit that went to juice for one reason. `lost` is how many more oranges the day's short
+// orders could have used with this fruit than with just the earlier causes'. The rest is `surplus`.
 pub data Loss { cause: JuiceReason, lost: Size, surplus: Size, advice: Text }
 pub Loss is Json
 
@@ -29,14 +29,21 @@ table advice_for(cause: JuiceReason) -> Str {
   :cull              => "No setting can save cull."
 }
 
+// For each grade, how many oranges there are of each size in millimetres.
+type Stock = List<[Size; 256]>
+
 // Lists the causes that juiced any good fruit, costliest first. `unmet` is what the day's orders
 // would still have taken when the shift ended.
 pub fn break_down(juice: [Juiced], unmet: [Demand]) -> List<Loss> {
-  var shortfalls = unmet.map(demand => demand.cartons * demand.carton.count), losses = List<Loss>()
+  var stock: Stock = List.filled(Grade.all.size, [0; 256]), losses = List<Loss>()
   for cause in causes {
     oranges = juice.filter(juiced => juiced.reason == cause).map(juiced => juiced.orange)
     if oranges.is_empty() { continue }
-    lost = count_wanted(oranges, unmet, edit shortfalls)
+
+    // The earlier causes' fruit is shared out afresh, since moving some of it to another order may
+    // make room for this cause's.
+    for orange in oranges { stock[Int(orange.grade)][orange.mm] += 1 }
+    lost = most_usable(copy stock, unmet) - losses.sum(loss => loss.lost)
     losses.push(Loss { cause, lost, surplus: oranges.size - lost, advice: advice_for(cause) })
   }
 
@@ -44,20 +51,21 @@ pub fn break_down(juice: [Juiced], unmet: [Demand]) -> List<Loss> {
   losses
 }
 
-// Takes each orange off the shortfall of the first order that could have used it.
-fn count_wanted(oranges: [Orange], unmet: [Demand], edit shortfalls: List<Int>) -> Size {
-  var wanted = 0
-  for orange in oranges {
-    for at, demand in unmet {
-      if shortfalls[at] > 0
-          and orange.grade == demand.carton.grade
-          and demand.carton.is_in_size(orange) {
-        shortfalls[at] -= 1
-        wanted += 1
-        break
-      }
+// Returns the most oranges that the orders could use between them. The order whose size range ends
+// lowest goes first, and takes the smallest that fit it. No other sharing does better, because a
+// later order that could use one of those could as well use any fitting orange that it left.
+fn most_usable(take stock: Stock, unmet: [Demand]) -> Size {
+  var used = 0
+  for demand in unmet.sorted_by(it => it.carton.max_mm) {
+    carton = demand.carton
+    var shortfall = demand.cartons * carton.count
+    for edit left in stock[Int(carton.grade)][carton.min_mm..=carton.max_mm] {
+      taken = min(left, shortfall)
+      left -= taken
+      shortfall -= taken
+      used += taken
     }
   }
 
-  wanted
+  used
 }
