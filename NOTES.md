@@ -1,11 +1,7 @@
 # Notes
 
 ## Open questions
-- Is "one shift per day" a calendar day? Here it's a day of the harvest, and a player may play the next one at once.
-- The spec makes count and grade exact, but not size. Here a buyer also gives a size range, and how many oranges in a carton may fall outside it. A carton with more goes to juice.
-- The spec doesn't say how fruit gets into storage. Here the player sends it there by an outlet. A part-filled carton is a leftover, and goes to juice.
-- Who may play? Here anyone who can reach the service may join. One server is one packhouse, whose managers share everything.
-- Are the standings an exam? Here they aren't: a player may replay a season whose fruit they've seen, and delete a poor game.
+None.
 
 ## What must always hold
 1. Every orange ends up in exactly one carton, in storage or in the juice bin.
@@ -19,6 +15,11 @@
 9. The way the manager happened to list the orders never changes any cause's lost or surplus.
 
 ## Other rules
+- A day is a day of the harvest, and a player may play the next one at once.
+- A buyer gives a size range, and how many oranges in a carton may fall outside it. A carton with more goes to juice.
+- Fruit gets into storage only by an outlet that the player sets. A part-filled carton is a leftover, and goes to juice.
+- Anyone who can reach the service may join. One server is one packhouse, whose managers share everything.
+- A player may replay a season whose fruit they've seen, and delete a poor game, so the standings aren't an exam.
 - A season keeps its orchards and buyers as they were when it was made. It can't be edited, and can be deleted only while it has no games.
 - Players never see a season's seed, or anything of an orchard but its name. Nobody can read a seed back.
 - Sampled oranges are part of the day's fruit, and run with it. Oranges are 20 to 200 mm.
