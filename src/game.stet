@@ -43,6 +43,12 @@ pub fn Game.today(self, season: Season) -> Day? {
 pub fn Game.play(edit self, season: Season, day: Day, plan: Plan) -> Shift {
   require @shipped.size == season.orders.size
 
+  // A workable plan for the next day is always accepted, and nothing else is.
+  claim succeeds
+    == (day == old @days_played + 1
+      and day <= season.days.size
+      and plan.is_workable(season.equipment, season.demands(day, old @shipped)))
+
   // Every orange that was picked today or came out of storage ends up in exactly one place, and
   // what's stored is there tomorrow.
   claim if succeeds {

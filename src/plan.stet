@@ -63,6 +63,24 @@ pub spec fn Plan.band_holds(self, band: Int, mm: Int) -> Bool {
     and (if @boundaries_mm.get(band - 1) is some(high) { mm < high } else { true })
 }
 
+pub spec fn Plan.has_rising_boundaries(self) -> Bool {
+  every at in 1..@boundaries_mm.size { @boundaries_mm[at - 1] < @boundaries_mm[at] }
+}
+
+// No orange falls between two bands or into both, and reports count it in the one that holds it.
+pub proof fn each_orange_has_one_band(plan: Plan, orange: Orange, band: Int) {
+  require plan.has_rising_boundaries()
+  claim plan.band_holds(band, orange.mm) == (band == plan.band_of(orange))
+
+  // The boundaries that the orange reaches all come before those that it doesn't.
+  boundaries = plan.boundaries_mm
+  reached = boundaries.find_where(boundary => boundary > orange.mm) else boundaries.size
+  prove every at in reached..boundaries.size { boundaries[at] > orange.mm }
+  prove boundaries[..reached].count(boundary => boundary <= orange.mm) == reached
+  prove boundaries[reached..].count(boundary => boundary <= orange.mm) == 0
+  prove plan.band_of(orange) == reached + 1
+}
+
 // The line asks this of each orange at each outlet, so it looks at just the band's two ends.
 pub fn Plan.is_in_band(self, band: Int, orange: Orange) -> Bool {
   claim result == @band_holds(band, orange.mm)
@@ -79,11 +97,42 @@ pub type PlanError =
   | no_such_band(Int)
   | order_not_open(Int)
 
+// The boundaries rise, there are enough outlets and packers, and each outlet is set for a band that
+// exists and, if it packs, for an order that's open.
+pub spec fn Plan.is_workable(self, equipment: Equipment, demands: [Demand]) -> Bool {
+  @has_rising_boundaries()
+    and @outlets.size <= equipment.outlets
+    and @packers_needed() <= equipment.packers
+    and every outlet in @outlets { @has_band_for(outlet) and not outlet.lacks_order(demands) }
+}
+
+spec fn Plan.packers_needed(self) -> Int {
+  @outlets.sum(outlet => if outlet is :pack(packing) { Int(packing.packers) } else { 0 })
+}
+
+spec fn Plan.has_band_for(self, outlet: Outlet) -> Bool {
+  1 <= outlet.band() <= @boundaries_mm.size + 1
+}
+
+spec fn Outlet.lacks_order(self, demands: [Demand]) -> Bool {
+  self is :pack(packing) and (demands.get(packing.order - 1)?.cartons else 0) == 0
+}
+
 // Fails unless the line can be set up this way today. `demands` has one item for each order.
 pub fn Plan.check(self, equipment: Equipment, demands: [Demand]) {
-  claim if succeeds {
-    @outlets.size <= equipment.outlets
-      and @outlets.sum(outlet => outlet.packers()) <= equipment.packers
+  claim succeeds == @is_workable(equipment, demands)
+
+  // A player is never told to mend something that's right.
+  claim if fails problem {
+    match problem {
+      :boundaries_out_of_order => not @has_rising_boundaries()
+      :too_many_outlets => @outlets.size > equipment.outlets
+      :too_many_packers => @packers_needed() > equipment.packers
+      :no_such_band(number) =>
+        @outlets.get(number - 1) is some(outlet) and not @has_band_for(outlet)
+      :order_not_open(number) =>
+        @outlets.get(number - 1) is some(outlet) and outlet.lacks_order(demands)
+    }
   }
 
   for at in 1..@boundaries_mm.size {

@@ -36,5 +36,14 @@ pub fn Season.sample(self, day: Day) -> List<Orange> {
 
 // Returns what each order will take on `day`, given how many cartons each has had.
 pub fn Season.demands(self, day: Day, shipped: [Size]) -> List<Demand> {
+  claim result.size == @orders.size
+
+  // On its days an order takes all that it's still owed, and on other days nothing.
+  claim every at, order in @orders {
+    owed = max(order.cartons - shipped[at], 0)
+    result[at].carton == order.buyer.carton
+      and result[at].cartons == if order.first_day <= day <= order.last_day { owed } else { 0 }
+  }
+
   List.filled_by(@orders.size, at => @orders[at].demand(day, shipped[at]))
 }
