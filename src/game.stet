@@ -60,6 +60,16 @@ pub fn Game.play(edit self, season: Season, day: Day, plan: Plan) -> Shift {
 
   claim if succeeds { @storage == result.outcome.stored }
 
+  // The stored fruit runs first and then the fresh, and on every lap each orange goes to the first
+  // matching outlet that has room.
+  claim if succeeds {
+    wanted = season.demands(day, old @shipped)
+    result.outcome.follows_rules(
+      Setup { day, equipment: season.equipment, plan, demands: wanted },
+      old @storage + season.crop(day),
+    )
+  }
+
   // A carton ships only as its buyer asked, and on one of its order's days.
   claim if succeeds {
     every carton in result.outcome.cartons {

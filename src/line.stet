@@ -1,4 +1,6 @@
 // The sorting line: runs one shift's oranges past the outlets, and says where each one ended up.
+part line_rules
+
 import ./fruit { Day, Orange }
 import ./market { CartonSpec, Demand }
 import ./plan { Equipment, Plan }
@@ -63,6 +65,9 @@ pub fn run(setup: Setup, oranges: [Orange]) -> Outcome {
 
   claim result.has_exact_cartons(setup.demands)
 
+  // On every lap, each orange goes to the first matching outlet that has room.
+  claim result.follows_rules(setup, oranges)
+
   // No order gets more than it will take.
   claim every at, demand in setup.demands { result.cartons_for(at + 1) <= demand.cartons }
 
@@ -71,6 +76,9 @@ pub fn run(setup: Setup, oranges: [Orange]) -> Outcome {
     invariant every orange: Orange {
       line.places_of(orange) + belt.count_of(orange) == oranges.count_of(orange)
     }
+
+    invariant line.backlogs.size == setup.plan.outlets.size
+    invariant Lap { floor: line.floor(), overflow: belt } == after_laps(setup, oranges, lap)
 
     if lap > 0 { line.outcome.sent_around += belt.size }
     belt = line.run_lap(setup, belt)
@@ -92,6 +100,16 @@ type Line {
   // For each order, how many cartons have shipped in this shift.
   shipped: List<Size>,
   outcome: Outcome,
+}
+
+spec fn Line.floor(self) -> Floor {
+  Floor {
+    backlogs: @backlogs,
+    open_cartons: @open_cartons,
+    cartons: @outcome.cartons,
+    stored: @outcome.stored,
+    juice: @outcome.juice,
+  }
 }
 
 spec fn Line.places_of(self, orange: Orange) -> Int {
@@ -125,6 +143,10 @@ fn Line.run_lap(edit self, setup: Setup, belt: [Orange]) -> List<Orange> {
     @places_of(item) + result.count_of(item) == (old self).places_of(item) + belt.count_of(item)
   }
 
+  proved require @backlogs.size == setup.plan.outlets.size
+  spec cleared = Floor { ..(old self).floor(), backlogs: setup.plan.outlets.map(_ => 0) }
+  claim Lap { floor: @floor(), overflow: result } == cleared.after_belt(setup, belt)
+
   for edit backlog in @backlogs { backlog = 0 }
 
   var overflow = List<Orange>()
@@ -134,36 +156,20 @@ fn Line.run_lap(edit self, setup: Setup, belt: [Orange]) -> List<Orange> {
         == (old self).places_of(item) + belt[..passed].count_of(item)
     }
 
+    invariant Lap { floor: @floor(), overflow } == cleared.after_belt(setup, belt[..passed])
+
     @pass(setup, orange, edit overflow)
-    for at, outlet in setup.plan.outlets {
-      @backlogs[at] = max(@backlogs[at] - outlet.packers(), 0)
-    }
+    @tick(setup)
   }
 
   overflow
 }
 
-// The orange is sound, is of the outlet's band and grade, and would fit there.
-spec fn Line.can_take(self, setup: Setup, at: Size, orange: Orange) -> Bool {
-  equipment = setup.equipment
-  outlet = setup.plan.outlets.get(at) else return false
-  backlog = @backlogs.get(at) else return false
-  is_wanted = match outlet {
-    :pack(packing) => setup.demands.get(packing.order - 1) is some(demand)
-      and orange.grade == demand.carton.grade
-      and @outcome.cartons_for(packing.order) < demand.cartons
-    :store(storing) =>
-      orange.grade == storing.grade and @outcome.stored.size < equipment.storage_size
-  }
+fn Line.tick(edit self, setup: Setup) {
+  proved require @backlogs.size == setup.plan.outlets.size
+  claim @floor() == (old self).floor().after_tick(setup)
 
-  is_wanted
-    and setup.plan.band_holds(outlet.band(), orange.mm)
-    and setup.day <= orange.day + equipment.shelf_days
-    and backlog + equipment.packing_ticks <= equipment.table_size * equipment.packing_ticks
-}
-
-spec fn Line.is_first_to_take(self, setup: Setup, at: Size, orange: Orange) -> Bool {
-  @can_take(setup, at, orange) and every earlier in 0..at { not @can_take(setup, earlier, orange) }
+  for at, outlet in setup.plan.outlets { @backlogs[at] = max(@backlogs[at] - outlet.packers(), 0) }
 }
 
 // Carries one orange past the outlets.
@@ -175,10 +181,15 @@ fn Line.pass(edit self, setup: Setup, orange: Orange, edit overflow: List<Orange
       == (old self).places_of(item) + (old overflow).count_of(item) + [orange].count_of(item)
   }
 
-  // The first matching outlet that has room takes it, and no other does.
+  spec before = (old self).floor()
+  claim @floor() == before.after_pass(setup, orange)
+  claim overflow
+    == if before.route(setup, orange) is :around { old overflow + [orange] } else { old overflow }
+
+  // The first matching outlet that has room counts it as taken, and no other does.
   claim every at in 0..@outcome.tallies.size {
     @outcome.tallies[at].taken - (old @outcome).tallies[at].taken
-      == if (old self).is_first_to_take(setup, at, orange) { 1 } else { 0 }
+      == if before.is_first_to_take(setup, at, orange) { 1 } else { 0 }
   }
 
   match @route(setup, orange) {
@@ -198,10 +209,11 @@ type Route = outlet(Size) | around | juice(JuiceReason)
 
 fn Line.route(self, setup: Setup, orange: Orange) -> Route {
   proved require @has_shipped_as_ordered(setup.demands)
+  claim result == @floor().route(setup, orange)
   claim match result {
-    :outlet(at) => @is_first_to_take(setup, at, orange)
+    :outlet(at) => @floor().is_first_to_take(setup, at, orange)
     :around | :juice(_) => every at in 0..setup.plan.outlets.size {
-      not @can_take(setup, at, orange)
+      not @floor().can_take(setup, at, orange)
     }
   }
 
@@ -266,12 +278,7 @@ fn Line.drop_at(edit self, setup: Setup, at: Size, orange: Orange) {
     @places_of(item) == (old self).places_of(item) + [orange].count_of(item)
   }
 
-  // It goes into storage, or into this outlet's carton, which may then be closed.
-  claim match setup.plan.outlets[at] {
-    :store(_) => @outcome.stored == (old @outcome).stored + [orange]
-    :pack(_) =>
-      @open_cartons[at] == (old @open_cartons)[at] + [orange] or @open_cartons[at].is_empty()
-  }
+  claim @floor() == (old self).floor().after_drop(setup, at, orange)
 
   @outcome.tallies[at].taken += 1
   match setup.plan.outlets[at] {
@@ -294,9 +301,7 @@ fn Line.close_carton(edit self, setup: Setup, at: Size, order: Int) {
 
   // A carton that the buyer would take is never thrown away.
   spec closed = Carton { order, outlet: at + 1, oranges: (old @open_cartons)[at] }
-  claim if closed.meets(setup.demands[order - 1].carton) {
-    @outcome.cartons == (old @outcome).cartons + [closed]
-  }
+  claim @floor() == (old self).floor().after_closing(at, closed, setup.demands[order - 1].carton)
 
   oranges = replace(edit @open_cartons[at], [])
   if setup.demands[order - 1].carton.accepts(oranges) {
@@ -313,6 +318,8 @@ fn Outcome.juice_all(edit self, oranges: [Orange], reason: JuiceReason) {
     @places_of(item) == (old self).places_of(item) + oranges.count_of(item)
   }
 
+  claim @juice == old @juice + juiced_as(oranges, reason)
+
   for orange in oranges { @juice.push(Juiced { orange, reason }) }
 }
 
@@ -320,6 +327,8 @@ fn Outcome.juice_part_cartons(edit self, cartons: [List<Orange>]) {
   claim every item: Orange {
     @places_of(item) == (old self).places_of(item) + cartons.sum(carton => carton.count_of(item))
   }
+
+  claim @juice == old @juice + cartons.flat_map(carton => juiced_as(carton, :part_carton))
 
   for oranges in cartons { @juice_all(oranges, :part_carton) }
 }
