@@ -1,5 +1,5 @@
 // The sorting line: runs one shift's oranges past the outlets, and says where each one ended up.
-part line_rules
+part line_harms, line_rules
 
 import ./fruit { Day, Orange }
 import ./market { CartonSpec, Demand }
