@@ -1,9 +1,11 @@
 // One player's way through a season. Each function has to be given the season that the game began
 // with.
+part game_pay
+
 import server/store
 import ./fruit { Day, Orange }
 import ./line { Outcome, Setup }
-import ./market { Money }
+import ./market { Money, Order }
 import ./plan { Plan }
 import ./season { Season }
 
@@ -87,6 +89,26 @@ pub fn Game.play(edit self, season: Season, day: Day, plan: Plan) -> Shift {
     }
   }
 
+  // The shift pays for just what it did, and the game's earnings rise by that much.
+  claim if succeeds {
+    result.earnings.are_due(season, result.outcome, old @shipped)
+      and @earnings == old @earnings + result.earnings.total()
+  }
+
+  // Nothing is paid for twice or left unpaid, however the cartons are spread over the days: juice
+  // aside, earnings keep step with the worth of all that has shipped. No shift costs money.
+  claim if succeeds {
+    (@earnings - old @earnings - result.earnings.juice).units
+      == worth_of(season.orders, @shipped) - worth_of(season.orders, old @shipped)
+  }
+
+  claim @earnings >= old @earnings
+
+  // The shift is a true record of the day.
+  claim if succeeds {
+    result.plan == plan and result.from_storage == old @storage.size and result.shipped == @shipped
+  }
+
   // Each day is played once and in order, and a refusal changes nothing.
   claim if succeeds {
     day == old @days_played + 1 and @days_played == day
@@ -103,7 +125,8 @@ pub fn Game.play(edit self, season: Season, day: Day, plan: Plan) -> Shift {
   setup = Setup { day, equipment: season.equipment, plan, demands }
   outcome = line.run(setup, @storage + season.crop(day))
   shipped = List.filled_by(@shipped.size, at => Size(@shipped[at] + outcome.cartons_for(at + 1)))
-  earnings = earnings_of(season, outcome, shipped)
+  earnings = earnings_of(season, outcome, @shipped)
+  proof due_pay_is_added_worth(season, earnings, outcome, @shipped, shipped)
   from_storage = @storage.size
 
   @days_played += 1
@@ -113,14 +136,23 @@ pub fn Game.play(edit self, season: Season, day: Day, plan: Plan) -> Shift {
   Shift { plan, from_storage, outcome, shipped, earnings }
 }
 
-// `shipped` includes this outcome's cartons.
-fn earnings_of(season: Season, outcome: Outcome, shipped: [Size]) -> Earnings {
+// `earlier` is the cartons that each order had before this outcome.
+fn earnings_of(season: Season, outcome: Outcome, earlier: [Size]) -> Earnings {
+  claim result.are_due(season, outcome, earlier)
+
   var earnings = Earnings { cartons: 0, bonuses: 0, juice: season.juice_price * outcome.juice.size }
   for at, order in season.orders {
+    invariant earnings.juice.units == season.juice_price.units * outcome.juice.size
+    invariant earnings.cartons.units
+      == range_list(0, at).sum(done => sales_to(season.orders, done, outcome))
+    invariant earnings.bonuses.units
+      == range_list(0, at).sum(done => bonus_due(season.orders, done, outcome, earlier))
+
     cartons = outcome.cartons_for(at + 1)
     earnings.cartons += order.buyer.carton_price * cartons
-    if cartons > 0 and shipped[at] == order.cartons { earnings.bonuses += order.bonus }
+    if earlier[at] < order.cartons <= earlier[at] + cartons { earnings.bonuses += order.bonus }
   }
 
+  proof sales_add_up(season.orders, outcome, season.orders.size)
   earnings
 }
