@@ -64,11 +64,13 @@ pub State is saved_state.Stored {
     by_manager = orchards.all_changes(before.orchards, (_, _, _) => is_manager)
       and buyers.all_changes(before.buyers, (_, _, _) => is_manager)
       and seasons.all_changes(before.seasons, (_, _, _) => is_manager)
-    tx.guard_rule("only a manager defines what's played", by_manager)
+    kept_by_manager = tx.keeps_rule("only a manager defines what's played", by_manager)
+    proved require kept_by_manager
 
     seasons_are_fixed =
       seasons.all_changes(before.seasons, (_, was, now) => was is none or now is none)
-    tx.guard_rule("a season is never edited", seasons_are_fixed)
+    kept_seasons_are_fixed = tx.keeps_rule("a season is never edited", seasons_are_fixed)
+    proved require kept_seasons_are_fixed
 
     only_own_games = games.all_old_rows(before.games, row => row.owner == tx.user_id)
       and games.all_new_values(before.games, row => row.owner, owner => owner == tx.user_id)
@@ -78,7 +80,9 @@ pub State is saved_state.Stored {
 
     shifts_are_final =
       shifts.all_changes(before.shifts, ((id, _), was, _) => was is none or not games.has(id))
-    tx.guard_rule("a shift goes only with its game, and is never edited", shifts_are_final)
+    kept_shifts_are_final =
+      tx.keeps_rule("a shift goes only with its game, and is never edited", shifts_are_final)
+    proved require kept_shifts_are_final
 
     one_shift_a_day = games.all_changes(before.games, (id, _, row) => {
       shifts.count_under(id) == days_played(row)
@@ -91,7 +95,16 @@ pub State is saved_state.Stored {
 
     season_exists =
       games.all_new_values(before.games, row => entry_in(row).season, id => seasons.has(id))
-    tx.guard_rule("a game has a season", season_exists)
+    kept_season_exists = tx.keeps_rule("a game has a season", season_exists)
+    proved require kept_season_exists
+
+    same_season = games.all_changes(before.games, (_, was, now) => match (was, now) {
+      (some(old_row), some(new_row)) => entry_in(old_row).season == entry_in(new_row).season
+      else => true
+    })
+
+    kept_same_season = tx.keeps_rule("a game stays in its season", same_season)
+    proved require kept_same_season
 
     // A request may break the rules from here on, and gets a 409 with the rule's message.
     no_games_left = seasons.all_changes(before.seasons, (id, _, _) => {

@@ -7,6 +7,7 @@ fn starting_state() -> State {
   var state = State {}
   state.orchards.put("river", river_block)
   state.seasons.put("early", short_season)
+  state.seasons.put("middle", short_season)
   put_game(edit state, "ann", "first")
   shift = play_first_game(edit state, 1)
   state.shifts.put(("first", 1), shift)
@@ -82,6 +83,16 @@ test "a game has one shift for each day played" {
 test "a game always has its season" {
   expect not is_allowed("ann", state => put_game(edit state, "ann", "second", season: "late"))
   expect not is_allowed("meg", state => state.seasons.remove("early"))
+}
+
+test "a game stays in its season" {
+  season = each("early", "middle")
+  allowed = is_allowed("ann", state => {
+    entry = entry_in(state.games.get("first") else panic("Ann has a game"))
+    state.games.put("first", Private("ann", Entry { ..entry, season, player_name: "Ann" }))
+  })
+
+  expect allowed == (season == "early")
 }
 
 test "a player has at most 50 games" {
