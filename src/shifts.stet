@@ -3,6 +3,7 @@ import error
 import json { Json }
 import server/http { Created, Reply, Request, Response, SignedIn }
 import server/private_rows { Private }
+import server/saved_state { Tx }
 import server/verbs { Verbs }
 import ./access
 import ./api { bad_field }
@@ -11,7 +12,7 @@ import ./game { TurnError }
 import ./line { Carton, Juiced }
 import ./plan { Plan, PlanError }
 import ./report { Report }
-import ./state { database }
+import ./state { State, database }
 
 pub fn add_routes(edit router: http.Router<Text>) {
   // allow(mass-assignment): A player sets every field of a plan.
@@ -22,20 +23,29 @@ pub fn add_routes(edit router: http.Router<Text>) {
 
 fn play(caller: SignedIn<Text>, request: Request, id: Str, day: Day, plan: Plan) -> Response {
   database.write(request, caller, (state, tx) => {
-    var entry = access.entry_to_change(state, tx, id)
-    season = state.season_of(entry)
-    shift = entry.game.play(season, day, plan) catch e {
-      match e {
-        TurnError(reason) => fail turn_refusal(reason)
-        PlanError(reason) => fail plan_refusal(reason)
-      }
-    }
-
-    report = Report(season, day, shift)
-    state.games.put(id, Private(tx.user_id, entry))
-    state.shifts.insert((id, Int(day)), Private(tx.user_id, shift))
-    Created(report).respond()
+    Created(play_and_save(edit state, tx, id, day, plan)).respond()
   })
+}
+
+fn play_and_save(edit state: State, tx: Tx, id: Str, day: Day, plan: Plan) -> Report {
+  claim every game_id: Text { state.follows(old state, game_id) }
+  claim every game_id: Text {
+    if (old state).has_its_shifts(game_id) { state.has_its_shifts(game_id) }
+  }
+
+  var entry = access.entry_to_change(state, tx, id)
+  season = state.season_of(entry)
+  shift = entry.game.play(season, day, plan) catch e {
+    match e {
+      TurnError(reason) => fail turn_refusal(reason)
+      PlanError(reason) => fail plan_refusal(reason)
+    }
+  }
+
+  report = Report(season, day, shift)
+  state.games.put(id, Private(tx.user_id, entry))
+  state.shifts.insert((id, Int(day)), Private(tx.user_id, shift))
+  report
 }
 
 fn turn_refusal(reason: TurnError) -> error.Error {

@@ -1,11 +1,14 @@
 // The stored data, and the rules that every change to it has to pass.
+part state_records
+
 import server/private_rows { Private }
 import server/saved_state { Tx }
 import server/store
 import ./access
-import ./fruit { Orchard }
-import ./game { Game, Shift }
+import ./fruit { Day, Orchard, max_days }
+import ./game { Earnings, Game, Shift }
 import ./market { Buyer }
+import ./plan { Plan }
 import ./season { Season }
 
 const max_games_per_player = 50
@@ -41,6 +44,10 @@ pub fn State.season_of(self, entry: Entry) -> Season {
 }
 
 pub fn State.remove_game(edit self, id: Str) {
+  claim every game_id: Text {
+    if game_id == id { @lacks(game_id) } else { @agrees_on(old self, game_id) }
+  }
+
   @games.remove(id)
   _ = @shifts.remove_range(:under(id))
 }
@@ -48,9 +55,22 @@ pub fn State.remove_game(edit self, id: Str) {
 // Deletes a removed member's games. The library calls it as that member. What a manager defined
 // belongs to the packhouse, and stays.
 pub fn State.remove_member(edit self, edit tx: Tx, _member_id: Str) {
+  // All of the member's games go, with their shifts, and nobody else's do.
+  claim every id: Text {
+    if (old @games).row(id)?.owner == tx.user_id { @lacks(id) } else { @agrees_on(old self, id) }
+  }
+
   // A new table won't compile until it's listed here.
   State { orchards: _, buyers: _, seasons: _, games: _, shifts: _ } = self
-  for id in @games.all_with_key(it => it.player, tx.user_id).keys() { @remove_game(id) }
+  ids = @games.all_with_key(it => it.player, tx.user_id).keys()
+  prove every id: Text { ids.has(id) == (@games.row(id)?.owner == tx.user_id) }
+  for done, id in ids {
+    invariant every game_id: Text {
+      if ids[..done].has(game_id) { @lacks(game_id) } else { @agrees_on(old self, game_id) }
+    }
+
+    @remove_game(id)
+  }
 }
 
 pub State is saved_state.Stored {
@@ -105,6 +125,21 @@ pub State is saved_state.Stored {
 
     kept_same_season = tx.keeps_rule("a game stays in its season", same_season)
     proved require kept_same_season
+
+    if not tx.skips_proof {
+      // Games have their shifts on a new server, and every change keeps it so.
+      proved require every id: Text {
+        if before.has_its_shifts(id) { after.has_its_shifts(id) }
+      }
+
+      // So no route breaks the two rules above that use `guard_rule`.
+      proved require if every id: Text { before.has_its_shifts(id) } {
+        only_own_games and one_shift_a_day
+      }
+
+      // This carries the claims of `Game.play` to all that's saved.
+      proved require every id: Text { after.follows(before, id) }
+    }
 
     // A request may break the rules from here on, and gets a 409 with the rule's message.
     no_games_left = seasons.all_changes(before.seasons, (id, _, _) => {
