@@ -1,4 +1,6 @@
 // Works out how much of a shift's juice was the player's doing.
+part losses_proof, losses_rules
+
 import json { Json }
 import ./fruit { Grade }
 import ./line { JuiceReason, Juiced }
@@ -29,20 +31,24 @@ table advice_for(cause: JuiceReason) -> Str {
   :cull              => "No setting can save cull."
 }
 
-// For each grade, how many oranges there are of each size in millimetres.
-type Stock = List<[Size; 256]>
+// Counts oranges, with a slot for each grade and size in millimetres.
+type Stock = List<Size>
+
+const slot_count = Grade.all.size * 256
+
+fn slot_of(grade: Grade, mm: u8) -> Int { Int(grade) * 256 + mm }
 
 // Lists the causes that juiced any good fruit, costliest first. `unmet` is what the day's orders
 // would still have taken when the shift ended.
 pub fn break_down(juice: [Juiced], unmet: [Demand]) -> List<Loss> {
-  var stock: Stock = List.filled(Grade.all.size, [0; 256]), losses = List<Loss>()
+  var stock: Stock = List.filled(slot_count, 0), losses = List<Loss>()
   for cause in causes {
     oranges = juice.filter(juiced => juiced.reason == cause).map(juiced => juiced.orange)
     if oranges.is_empty() { continue }
 
     // The earlier causes' fruit is shared out afresh, since moving some of it to another order may
     // make room for this cause's.
-    for orange in oranges { stock[Int(orange.grade)][orange.mm] += 1 }
+    for orange in oranges { stock[slot_of(orange.grade, orange.mm)] += 1 }
     lost = most_usable(copy stock, unmet) - losses.sum(loss => loss.lost)
     losses.push(Loss { cause, lost, surplus: oranges.size - lost, advice: advice_for(cause) })
   }
@@ -55,17 +61,45 @@ pub fn break_down(juice: [Juiced], unmet: [Demand]) -> List<Loss> {
 // lowest goes first, and takes the smallest that fit it. No other sharing does better, because a
 // later order that could use one of those could as well use any fitting orange that it left.
 fn most_usable(take stock: Stock, unmet: [Demand]) -> Size {
+  proved require stock.size == slot_count
+  claim is_most_usable(result, old stock, unmet)
+
+  queue = unmet.sorted_by(it => slot_of(it.carton.grade, it.carton.max_mm))
+  proof taking_turns_is_best(stock, queue, unmet)
+
   var used = 0
-  for demand in unmet.sorted_by(it => it.carton.max_mm) {
-    carton = demand.carton
-    var shortfall = demand.cartons * carton.count
-    for edit left in stock[Int(carton.grade)][carton.min_mm..=carton.max_mm] {
-      taken = min(left, shortfall)
-      left -= taken
-      shortfall -= taken
-      used += taken
-    }
+  for at, demand in queue {
+    invariant stock.size == slot_count
+    invariant used + used_in_turn(stock, queue[at..]) == used_in_turn(old stock, queue)
+
+    used += take_smallest(edit stock, demand)
   }
 
+  used
+}
+
+// Returns how many oranges the order took.
+fn take_smallest(edit stock: Stock, demand: Demand) -> Size {
+  proved require stock.size == slot_count
+  spec share = smallest_for(old stock, demand)
+  claim result == share.sum() and stock == minus(old stock, share)
+
+  carton = demand.carton
+  (first, end) = (slot_of(carton.grade, carton.min_mm), slot_of(carton.grade, carton.max_mm) + 1)
+  shortfall = demand.cartons * carton.count
+  var used = 0
+  for slot in first..end {
+    invariant used == min(shortfall, (old stock)[first..slot].sum())
+    invariant every at, left in stock {
+      left == (old stock)[at] - if at < slot { share[at] } else { 0 }
+    }
+
+    taken = min(stock[slot], shortfall - used)
+    stock[slot] -= taken
+    used += taken
+  }
+
+  proof taken_up_to(old stock, demand, end)
+  prove share[end..].sum() == 0
   used
 }
