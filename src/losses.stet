@@ -1,8 +1,8 @@
 // Works out how much of a shift's juice was the player's doing.
-part losses_proof, losses_rules
+part losses_rules, proofs/best_sharing, proofs/causes
 
 import json { Json }
-import ./fruit { Grade }
+import ./fruit { Grade, Orange }
 import ./line { JuiceReason, Juiced }
 import ./market { Demand }
 
@@ -41,20 +41,50 @@ fn slot_of(grade: Grade, mm: u8) -> Int { Int(grade) * 256 + mm }
 // Lists the causes that juiced any good fruit, costliest first. `unmet` is what the day's orders
 // would still have taken when the shift ended.
 pub fn break_down(juice: [Juiced], unmet: [Demand]) -> List<Loss> {
+  claim explain(result, juice, unmet)
+  claim every at in 1..result.size { result[at - 1].lost >= result[at].lost }
+
+  // Each good orange in the juice is counted once, and a player is never blamed for more than the
+  // orders were short of.
+  claim result.sum(loss => loss.lost + loss.surplus)
+    == juice.count(juiced => juiced.reason is not :cull)
+  claim result.sum(loss => loss.lost) <= unmet.sum(demand => shortfall_of(demand))
+
   var stock: Stock = List.filled(slot_count, 0), losses = List<Loss>()
-  for cause in causes {
+  proof nothing_is_usable_of_nothing(stock, unmet)
+  for rank, cause in causes {
+    invariant stock == stock_of(juice, rank)
+    invariant explain_first(losses, juice, unmet, rank)
+    invariant losses.sum(loss => loss.lost + loss.surplus)
+      == juice.count(juiced => rank_of(juiced.reason) < rank)
+
+    prove rank_of(cause) == rank
+    proof next_cause(juice, cause)
     oranges = juice.filter(juiced => juiced.reason == cause).map(juiced => juiced.orange)
+    proof skipping_a_cause(losses, juice, unmet, cause)
     if oranges.is_empty() { continue }
 
     // The earlier causes' fruit is shared out afresh, since moving some of it to another order may
     // make room for this cause's.
-    for orange in oranges { stock[slot_of(orange.grade, orange.mm)] += 1 }
+    add_to_stock(edit stock, oranges)
     lost = most_usable(copy stock, unmet) - losses.sum(loss => loss.lost)
-    losses.push(Loss { cause, lost, surplus: oranges.size - lost, advice: advice_for(cause) })
+    added = Loss { cause, lost, surplus: oranges.size - lost, advice: advice_for(cause) }
+    proof adding_a_cause(losses, juice, unmet, added)
+    losses.push(added)
   }
 
+  spec by_cause = losses
   losses.sort_by(loss => -loss.lost)
+  proof reordering_losses(by_cause, losses, juice, unmet)
+  proof most_usable_is_within_shortfall(lost_to(losses, causes.size), stock, unmet)
   losses
+}
+
+fn add_to_stock(edit stock: Stock, oranges: [Orange]) {
+  claim stock.size == old stock.size
+  claim every slot, count in stock { count == (old stock)[slot] + count_in_slot(oranges, slot) }
+
+  for orange in oranges { stock[slot_of(orange.grade, orange.mm)] += 1 }
 }
 
 // Returns the most oranges that the orders could use between them. The order whose size range ends

@@ -53,6 +53,12 @@ pub data OutletResult { outlet: Int, cartons: Int, tally: format.Flat<OutletTall
 pub data BandResult { band: Int, grade: Grade, packed: Int = 0, stored: Int = 0, juiced: Int = 0 }
 
 pub fn Report.new(season: Season, day: Day, shift: Shift) -> Report {
+  // The losses are set against what the day's orders still wanted when the shift ended.
+  claim losses.explain(result.losses, shift.outcome.juice, season.demands(day, shift.shipped))
+  claim result.juice.lost == result.losses.sum(loss => loss.lost)
+  claim result.juice.surplus == result.losses.sum(loss => loss.surplus)
+  claim result.juice.cull + result.juice.lost + result.juice.surplus == shift.outcome.juice.size
+
   outcome = shift.outcome
   breakdown = losses.break_down(outcome.juice, unmet: season.demands(day, shift.shipped))
   Report {
