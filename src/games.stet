@@ -93,7 +93,7 @@ fn summary(id: Str, entry: Entry) -> GameSummary {
 }
 
 // All that a player needs to plan a shift. `today` is null once the season is over.
-data GameView {
+pub data GameView {
   summary: format.Flat<GameSummary>,
   equipment: Equipment,
   today: Morning?,
@@ -107,19 +107,23 @@ data Morning { day: Int, orchard: Text, oranges: Int, sample: SampleSizes }
 data SampleSizes { fancy_mm: List<Int>, choice_mm: List<Int>, cull_mm: List<Int> }
 data OrderView { order: Int, status: OrderStatus, shipped: Int, terms: format.Flat<Order> }
 
-fn game_view(id: Str, entry: Entry, season: Season) -> GameView {
+pub fn game_view(id: Str, entry: Entry, season: Season) -> GameView {
   game = entry.game
   GameView {
     summary: format.Flat(summary(id, entry)),
     equipment: season.equipment,
     today: game.today(season).map(day => morning(season, day)),
-    orders: numbered(season.orders, (order, terms) => {
-      shipped = game.shipped[order - 1]
-      status = terms.status(game.days_played + 1, shipped)
-      OrderView { order, status, shipped, terms: format.Flat(terms) }
-    }),
+    orders: order_views(season.orders, game),
     storage: game.storage,
   }
+}
+
+fn order_views(orders: [Order], game: Game) -> List<OrderView> {
+  numbered(orders, (order, terms) => {
+    shipped = game.shipped[order - 1]
+    status = terms.status(game.days_played + 1, shipped)
+    OrderView { order, status, shipped, terms: format.Flat(terms) }
+  })
 }
 
 fn morning(season: Season, day: Day) -> Morning {

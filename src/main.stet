@@ -13,9 +13,13 @@ import server/saved_state
 import ./access
 import ./accounts
 import ./buyers
+import ./fruit
+import ./game
 import ./games
 import ./orchards
+import ./season
 import ./seasons
+import ./secrecy
 import ./shifts
 import ./state { database }
 
@@ -25,6 +29,9 @@ claim never uses private_rows.read_as except [
   access.entry_to_change,
   state.State.rules,
 ]
+
+// Fruit is only ever grown to be sampled or to be run.
+claim never uses fruit.Orchard.pick except [season.Season.sample, game.Game.play]
 
 fn add_routes(edit router: http.Router<Text>) {
   accounts.add_routes(edit router)

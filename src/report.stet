@@ -5,7 +5,7 @@ import ./fruit { Day, Grade, Orange }
 import ./game { Earnings, Shift }
 import ./line { Outcome, OutletTally }
 import ./losses { Loss }
-import ./market { Money, OrderStatus }
+import ./market { Money, Order, OrderStatus }
 import ./numbering { numbered }
 import ./plan { Plan }
 import ./season { Season }
@@ -74,7 +74,7 @@ pub fn Report.new(season: Season, day: Day, shift: Shift) -> Report {
       juiced: outcome.juice.size,
       sent_around: outcome.sent_around,
     },
-    orders: order_results(season, day, shift),
+    orders: order_results(season.orders, day, shift),
     juice: JuiceTotals {
       cull: outcome.juice.count(juiced => juiced.reason is :cull),
       surplus: breakdown.sum(loss => loss.surplus),
@@ -89,8 +89,8 @@ pub fn Report.new(season: Season, day: Day, shift: Shift) -> Report {
   }
 }
 
-fn order_results(season: Season, day: Day, shift: Shift) -> List<OrderResult> {
-  numbered(season.orders, (order, terms) => {
+fn order_results(orders: [Order], day: Day, shift: Shift) -> List<OrderResult> {
+  numbered(orders, (order, terms) => {
     shipped = shift.shipped[order - 1]
     OrderResult {
       order,

@@ -24,6 +24,8 @@ pub data Season {
 pub fn Season.picking(self, day: Day) -> read Picking { @days[day - 1] }
 
 pub fn Season.crop(self, day: Day) -> List<Orange> {
+  claim result == @days[day - 1].orchard.pick(@seed, day, @days[day - 1].oranges)
+
   picking = @picking(day)
   picking.orchard.pick(@seed, day, picking.oranges)
 }
@@ -31,6 +33,8 @@ pub fn Season.crop(self, day: Day) -> List<Orange> {
 // Returns a few of the day's oranges, smallest first. A crop is in no particular order, so its
 // first ones are a fair sample, and asking again shows nothing new.
 pub fn Season.sample(self, day: Day) -> List<Orange> {
+  claim is_permutation(result, @crop(day).first_items(@sample_size))
+
   @crop(day).first_items(@sample_size).sorted_by(orange => orange.mm)
 }
 

@@ -100,14 +100,16 @@ fn delete(manager: Staff<Text>, request: Request, id: Str) -> Response {
   })
 }
 
-data SeasonSummary is Json { id: Text, name: Text, days: Int, orders: Int }
+pub data SeasonSummary is Json { id: Text, name: Text, days: Int, orders: Int }
+
+pub fn season_summary(id: Str, season: Season) -> SeasonSummary {
+  SeasonSummary { id, name: season.name, days: season.days.size, orders: season.orders.size }
+}
 
 fn list(_: SignedIn<Text>, request: Request, wanted: PageWanted) -> Page<SeasonSummary> {
   database.read(request, state => {
-    page = state.seasons.all().page(wanted.from, wanted.limit, (id, season) => {
-      SeasonSummary { id, name: season.name, days: season.days.size, orders: season.orders.size }
-    })
-
+    page = state.seasons.all()
+      .page(wanted.from, wanted.limit, (id, season) => season_summary(id, season))
     Page { items: page.items, next: page.next }
   })
 }
@@ -117,7 +119,7 @@ fn show(_: SignedIn<Text>, request: Request, id: Str) -> SeasonView {
 }
 
 // Players see this, so it leaves out the seed, and all of an orchard but its name.
-data SeasonView is Json {
+pub data SeasonView is Json {
   id: Text,
   name: Text,
   equipment: Equipment,
@@ -130,7 +132,7 @@ data SeasonView is Json {
 data DayView { day: Int, orchard: Text, oranges: Int }
 data OrderView { order: Int, terms: format.Flat<Order> }
 
-fn season_view(id: Str, season: Season) -> SeasonView {
+pub fn season_view(id: Str, season: Season) -> SeasonView {
   SeasonView {
     id,
     name: season.name,
