@@ -6,6 +6,8 @@ import server/request_search
 import server/scenarios { Reply, TestClient, anonymous, as_user, day, kill, start, wait }
 import server/two_worlds
 import ./fixtures { grocer, river_block }
+import ./fruit { Orchard }
+import ./market { Buyer, CartonSpec }
 
 with scenarios
 
@@ -215,20 +217,22 @@ test "a player plays a season through, and a crash loses nothing" {
   })
 }
 
+// Each has some text of `packing`, a mistake to put in its place, and the field that's then at
+// fault.
+const plan_mistakes: List<(Text, Text, Text)> = [
+  ("[70,80]", "[80,70]", "boundaries_mm"),
+  (`"band":2`, `"band":4`, "outlets[0].band"),
+  (`"order":1`, `"order":2`, "outlets[0].order"),
+  (`"packers":10`, `"packers":0`, "outlets[0].packers"),
+  (`"packers":10`, `"packers":11`, "outlets"),
+]
+
 test "a bad plan or the wrong day is refused, and the game is as it was" {
   with_server(() => {
     ann = sign_up("ann")
     game = start_game(ann, add_season(log_in("meg")))
     before = ann.get(game).body
-    mistakes = [
-      ("[70,80]", "[80,70]", "boundaries_mm"),
-      (`"band":2`, `"band":4`, "outlets[0].band"),
-      (`"order":1`, `"order":2`, "outlets[0].order"),
-      (`"packers":10`, `"packers":0`, "outlets[0].packers"),
-      (`"packers":10`, `"packers":11`, "outlets"),
-    ]
-
-    for (good, bad, field) in mistakes {
+    for (good, bad, field) in plan_mistakes {
       reply = ann.post("{game}/shifts/1", packing.replace(good, bad))
       expect reply.status() == 400 and reply.text_at("field") == field
     }
@@ -375,4 +379,76 @@ test "another player can't tell that Ann has started a game" {
     body = json.object().put("season", add_season(log_in("meg"))).finish()
     _ = worlds.secretly(owner: ann, outsiders: [bo, anonymous()], () => ann.post("/games", body))
   })
+}
+
+// Day 1 has two oranges. Day 2 has 200, of which a sample shows one. A carton holds one.
+fn add_sparse_season(manager: TestClient, seed: Int, orchard: Orchard) -> Reply {
+  orchard_id = manager.post("/orchards", json.encode(orchard)).text_at("id")
+  buyer = Buyer { ..grocer, carton: CartonSpec { ..grocer.carton, count: 1, max_off_size: 0 } }
+  buyer_id = manager.post("/buyers", json.encode(buyer)).text_at("id")
+  body = `{"name":"Sparse","seed":SEED,"sample_size":1,"orders":[{"buyer":"BUYER","cartons":8}],`
+    + `"days":[{"orchard":"ORCHARD","oranges":2},{"orchard":"ORCHARD","oranges":200}]}`
+  manager.post(
+    "/seasons",
+    body.replace("SEED", "{seed}").replace("ORCHARD", orchard_id).replace("BUYER", buyer_id),
+  )
+}
+
+test "another player can't tell that Ann has played a shift, even by playing the same one" {
+  set_time_limit(5m)
+  two_worlds.run(with_server, worlds => {
+    all_fancy = Orchard { ..river_block, fancy_percent: 100, choice_percent: 0 }
+    season = add_sparse_season(log_in("meg"), 7, all_fancy).text_at("id")
+    (ann, bo) = (sign_up("ann"), sign_up("bo"))
+    (anns_game, bos_game) = (start_game(ann, season), start_game(bo, season))
+
+    // This ships a carton and stores an orange, in case players were to share orders or the
+    // storage.
+    plan = packing.replace("}]", `},{"job":"store","band":3,"grade":"fancy"}]`)
+    played = worlds.secretly(
+      owner: ann,
+      outsiders: [bo, anonymous()],
+      () => ann.post("{anns_game}/shifts/1", plan),
+    )
+    expect played.int_at("oranges.packed") == 1 and played.int_at("oranges.stored") == 1
+    expect bo.post("{bos_game}/shifts/1", plan).body == played.body
+  })
+}
+
+test "a player can't tell two seeds or two orchards apart, until they see different fruit" {
+  set_time_limit(5m)
+
+  // Every figure differs. The seed was found by a search, so that the three oranges that Ann sees
+  // are the same.
+  other_seed = 123_365
+  other_block = Orchard {
+    name: river_block.name,
+    mean_mm: 78,
+    spread_mm: 5,
+    drift_mm: 3,
+    fancy_percent: 55,
+    choice_percent: 25,
+  }
+
+  // Playing day 2 is meant to show its fruit, so Ann's plays are all in the scene.
+  two_worlds.run(
+    with_server,
+    worlds => {
+      (meg, ann) = (log_in("meg"), sign_up("ann"))
+      season = worlds.secretly_either(
+        owner: meg,
+        outsiders: [ann, anonymous()],
+        () => add_sparse_season(meg, 7, river_block),
+        () => add_sparse_season(meg, other_seed, other_block),
+      )
+
+      game = start_game(ann, season.text_at("id"))
+      expect ann.post("{game}/shifts/2", packing).status() == 409
+      expect ann.post("{game}/shifts/1", storing).status() == 201
+      for (good, bad, _) in plan_mistakes {
+        expect ann.post("{game}/shifts/2", packing.replace(good, bad)).status() == 400
+      }
+    },
+    except: ["POST /games/:id/shifts/:day"],
+  )
 }
