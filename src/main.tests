@@ -7,7 +7,7 @@ import server/scenarios { Reply, TestClient, anonymous, as_user, day, kill, star
 import server/two_worlds
 import ./fixtures { grocer, river_block }
 import ./fruit { Orchard }
-import ./market { Buyer, CartonSpec }
+import ./market { Buyer, CartonSpec, Money }
 
 with scenarios
 
@@ -214,6 +214,41 @@ test "a player plays a season through, and a crash loses nothing" {
     expect ann.get(game).json_at("today") == "null"
     expect ann.get(game).text_at("orders.1.status") == "missed"
     expect ann.post("{game}/shifts/4", storing).text_at("error") == "season_over"
+  })
+}
+
+fn money_at(reply: Reply, path: Str) -> Money {
+  Money.read(reply.json_at(path)) else panic("that isn't an amount")
+}
+
+// The proofs stop at what's saved. This checks the same of what's sent.
+test "a game shows the sum of its reports, and the same plans give each player the same game" {
+  early_plans = [each(packing, storing), each(packing, storing)]
+  plans: List<Text> = [early_plans[0], early_plans[1], packing.replace(`"order":1`, `"order":2`)]
+  with_server(() => {
+    (meg, players) = (log_in("meg"), [sign_up("ann"), sign_up("bo")])
+    season = add_season(meg)
+    paths = players.map(player => start_game(player, season))
+    var reports = List<Reply>()
+    for plan in plans {
+      shift = "shifts/{reports.size + 1}"
+      replies = tasks.map_index(2, at => players[at].post("{paths[at]}/{shift}", plan))
+      oranges = paths.map(path => meg.get("{path}/{shift}/oranges"))
+      expect replies[0].body == replies[1].body and oranges[0].body == oranges[1].body
+
+      reports.push(replies[0])
+      earned = reports.sum(report => money_at(report, "earned"))
+      for at, player in players {
+        shown = player.get(paths[at])
+        expect money_at(shown, "earnings") == earned
+        expect money_at(meg.get("/seasons/{season}/standings"), "items.{at}.earnings") == earned
+        expect shown.json_at("storage") == oranges[at].json_at("storage")
+        for order in 0..2 {
+          expect shown.int_at("orders.{order}.shipped")
+            == reports.sum(report => report.int_at("orders.{order}.shipped_today"))
+        }
+      }
+    }
   })
 }
 
