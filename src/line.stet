@@ -56,10 +56,12 @@ pub spec fn Outcome.has_exact_cartons(self, demands: [Demand]) -> Bool {
   }
 }
 
-// What stays the same throughout a shift. The plan has passed `Plan.check`.
+// What stays the same throughout a shift.
 pub data Setup { day: Day, equipment: Equipment, plan: Plan, demands: List<Demand> }
 
 pub fn run(setup: Setup, oranges: [Orange]) -> Outcome {
+  proved require setup.plan.is_workable(setup.equipment, setup.demands)
+
   // No orange is lost, made up or put in two places.
   claim every orange: Orange { result.places_of(orange) == oranges.count_of(orange) }
 

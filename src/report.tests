@@ -50,6 +50,40 @@ test "a report's figures add up, whatever the fruit" (seed: Int) {
   }
 }
 
+// Takes as many of the outlets as can be used today, each turned to a band and an order that exist.
+fn workable_plan(season: Season, game: Game, day: Day, wish: Plan) -> Plan {
+  var plan = Plan { boundaries_mm: wish.boundaries_mm.sorted(), outlets: [] }
+  plan.boundaries_mm.dedup()
+  for outlet in wish.outlets {
+    band = outlet.band().floor_mod(plan.band_count()) + 1
+    plan.outlets.push(match outlet {
+      :pack(job) => pack(
+        band,
+        job.order.floor_mod(max(season.orders.size, 1)) + 1,
+        min(job.packers, season.equipment.packers),
+      )
+      :store(job) => store_at(band, job.grade)
+    })
+
+    plan.check(season.equipment, season.demands(day, game.shipped)) catch _ {
+      _ = plan.outlets.pop()
+    }
+  }
+
+  plan
+}
+
+// The claims say nothing of a call that panics.
+test "any season can be played through and reported on" (season: Season, wish: Plan) {
+  set_time_limit(120s)
+  var game = Game(season)
+  while game.today(season) is some(day) {
+    shift = game.play(season, day, workable_plan(season, game, day, wish))
+    oranges = Report(season, day, shift).oranges
+    expect oranges.picked + oranges.from_storage == oranges.packed + oranges.stored + oranges.juiced
+  }
+}
+
 const all_fancy = Orchard {
   name: "All fancy",
   mean_mm: 75,
