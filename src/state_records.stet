@@ -22,6 +22,8 @@ pub spec fn State.follows(self, before: State, id: Text) -> Bool {
   was = before.entry(id)
     else return @seasons.row(now.season) is some(chosen) and now.game == Game(chosen)
 
+  if now.season != was.season { return false }
+
   days = was.game.days_played
   if any day in 1..=max_days { day <= days and @shift(id, day) != before.shift(id, day) } {
     return false
