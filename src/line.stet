@@ -153,6 +153,7 @@ fn Line.run_lap(edit self, setup: Setup, belt: [Orange]) -> List<Orange> {
 
   var overflow = List<Orange>()
   for passed, orange in belt {
+    // Each orange that has passed is in one place, or is going around.
     invariant every item: Orange {
       @places_of(item) + overflow.count_of(item)
         == (old self).places_of(item) + belt[..passed].count_of(item)

@@ -99,7 +99,6 @@ fn most_usable(take stock: Stock, unmet: [Demand]) -> Size {
 
   var used = 0
   for at, demand in queue {
-    invariant stock.size == slot_count
     invariant used + used_in_turn(stock, queue[at..]) == used_in_turn(old stock, queue)
 
     used += take_smallest(edit stock, demand)
@@ -120,9 +119,6 @@ fn take_smallest(edit stock: Stock, demand: Demand) -> Size {
   var used = 0
   for slot in first..end {
     invariant used == min(shortfall, (old stock)[first..slot].sum())
-    invariant every at, left in stock {
-      left == (old stock)[at] - if at < slot { share[at] } else { 0 }
-    }
 
     taken = min(stock[slot], shortfall - used)
     stock[slot] -= taken

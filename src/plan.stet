@@ -75,10 +75,7 @@ pub proof fn each_orange_has_one_band(plan: Plan, orange: Orange, band: Int) {
   // The boundaries that the orange reaches all come before those that it doesn't.
   boundaries = plan.boundaries_mm
   reached = boundaries.find_where(boundary => boundary > orange.mm) else boundaries.size
-  prove every at in reached..boundaries.size { boundaries[at] > orange.mm }
-  prove boundaries[..reached].count(boundary => boundary <= orange.mm) == reached
   prove boundaries[reached..].count(boundary => boundary <= orange.mm) == 0
-  prove plan.band_of(orange) == reached + 1
 }
 
 // The line asks this of each orange at each outlet, so it looks at just the band's two ends.

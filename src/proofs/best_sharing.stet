@@ -80,21 +80,19 @@ proof fn taking_turns_is_best(stock: [Int], queue: [Demand], unmet: [Demand]) {
   require is_stock(stock), ends_rise(queue), is_permutation(queue, unmet)
   claim is_most_usable(used_in_turn(stock, queue), stock, unmet)
 
+  // Taking turns is one way to share the fruit.
   best = Sharing { shares: shares_in_turn(stock, queue) }
-  turns_are_possible(stock, queue)
-  prove best.is_possible(stock, unmet) and best.total() == used_in_turn(stock, queue)
+  prove best.is_possible(stock, unmet) and best.total() == used_in_turn(stock, queue) by {
+    turns_are_possible(stock, queue)
+  }
 
+  // It reaches a limit that no other way can pass.
   cut = tight_cut(stock, queue)
   turns_reach_a_limit(stock, queue)
   prove every sharing: Sharing {
     if sharing.is_possible(stock, unmet) { sharing.total() <= limit_of(cut, stock, queue) }
   } by {
     no_sharing_passes_a_limit(cut, stock, sharing.shares)
-    permutation_sum(
-      sharing.shares.map(share => share.demand),
-      queue,
-      demand => shortfall_outside(cut, demand),
-    )
   }
 }
 
@@ -186,7 +184,6 @@ proof fn adjusting_adds_one_share(cut: [Bool], stock: [Int], demand: Demand) {
     prove fruit_in(new_cut, oranges) == 0
   } else {
     prove fruit_in(new_cut, left) <= fruit_in(cut, left)
-    prove covers(new_cut, demand)
   }
 }
 
@@ -201,8 +198,4 @@ proof fn adjusting_uncovers_no_later_order(
   new_cut = adjusted(cut, left, first)
   claim later.sum(demand => shortfall_outside(new_cut, demand))
     <= later.sum(demand => shortfall_outside(cut, demand))
-
-  prove every demand in later {
-    shortfall_outside(new_cut, demand) <= shortfall_outside(cut, demand)
-  }
 }

@@ -10,7 +10,6 @@ proof fn nothing_is_usable_of_nothing(stock: [Int], unmet: [Demand]) {
   claim is_most_usable(0, stock, unmet)
 
   cut = stock.map(_ => true)
-  prove fruit_in(cut, stock) == 0
   prove every demand: Demand { shortfall_outside(cut, demand) == 0 }
   prove every sharing: Sharing {
     if sharing.is_possible(stock, unmet) { sharing.total() == 0 }
@@ -19,7 +18,6 @@ proof fn nothing_is_usable_of_nothing(stock: [Int], unmet: [Demand]) {
   }
 
   turns_are_possible(stock, unmet)
-  prove Sharing { shares: shares_in_turn(stock, unmet) }.is_possible(stock, unmet)
 }
 
 proof fn most_usable_is_within_shortfall(count: Int, stock: [Int], unmet: [Demand]) {
@@ -58,11 +56,7 @@ proof fn skipping_a_cause(losses: [Loss], juice: [Juiced], unmet: [Demand], caus
 
   claim if juiced_by(juice, cause) == 0 { explain_first(losses, juice, unmet, rank + 1) }
 
-  if juiced_by(juice, cause) == 0 {
-    next_cause(juice, cause)
-    prove stock_of(juice, rank + 1) == stock_of(juice, rank)
-    prove lost_to(losses, rank + 1) == lost_to(losses, rank)
-  }
+  if juiced_by(juice, cause) == 0 { prove stock_of(juice, rank + 1) == stock_of(juice, rank) }
 }
 
 proof fn adding_a_cause(losses: [Loss], juice: [Juiced], unmet: [Demand], added: Loss) {
@@ -78,16 +72,11 @@ proof fn adding_a_cause(losses: [Loss], juice: [Juiced], unmet: [Demand], added:
   )
 
   claim explain_first(losses + [added], juice, unmet, rank + 1)
-
-  prove every count in 0..=rank { lost_to(losses + [added], count) == lost_to(losses, count) }
-  prove lost_to(losses + [added], rank + 1) == losses.sum(loss => loss.lost) + added.lost
 }
 
 proof fn reordering_losses(losses: [Loss], reordered: [Loss], juice: [Juiced], unmet: [Demand]) {
   require explain(losses, juice, unmet), is_permutation(reordered, losses)
   claim explain(reordered, juice, unmet)
-
-  prove every count in 0..=causes.size { lost_to(reordered, count) == lost_to(losses, count) }
 }
 
 proof fn explanations_agree(
@@ -105,7 +94,6 @@ proof fn explanations_agree(
   }
 
   rank = rank_of(loss.cause)
-  prove second.count(other => other.cause == loss.cause) == 1
   prove every count in 0..=causes.size { lost_to(first, count) == lost_to(second, count) } by {
     most_usable_is_unique(
       lost_to(first, count),
@@ -132,10 +120,6 @@ proof fn most_usable_is_unique(
   require is_most_usable(first, stock, unmet), is_most_usable(second, stock, relisted)
   require is_permutation(unmet, relisted)
   claim first == second
-
-  prove every sharing: Sharing {
-    sharing.is_possible(stock, unmet) == sharing.is_possible(stock, relisted)
-  }
 }
 
 proof fn lost_to_one_cause(losses: [Loss], loss: Loss) {
