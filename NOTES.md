@@ -13,6 +13,8 @@ None.
 7. Only I can play my game, and only I and the managers can see it. Only a manager defines orchards, buyers and seasons.
 8. A report counts as lost all the juiced fruit that the day's orders could still have used, and no more.
 9. The way the manager happened to list the orders never changes any cause's lost or surplus.
+10. A game's earnings and shipped cartons are the sums of its shifts', and its storage is what its last shift stored. No carton or bonus is paid for twice.
+11. Players never see a season's seed, or anything of an orchard but its name and the fruit that they sample or run.
 
 ## Other rules
 - A day is a day of the harvest, and a player may play the next one at once.
@@ -21,7 +23,7 @@ None.
 - Anyone who can reach the service may join. One server is one packhouse, whose managers share everything.
 - A player may replay a season whose fruit they've seen, and delete a poor game, so the standings aren't an exam.
 - A season keeps its orchards and buyers as they were when it was made. It can't be edited, and can be deleted only while it has no games.
-- Players never see a season's seed, or anything of an orchard but its name. Nobody can read a seed back.
+- Not even a manager can read a seed back.
 - Sampled oranges are part of the day's fruit, and run with it. Oranges are 20 to 200 mm.
 - A better grade doesn't stand in for the one that was ordered.
 - A plan is refused if it packs for an order that isn't open that morning. It may leave outlets and packers idle, even all of them.

@@ -67,15 +67,42 @@ A season may also set `seed` (random), `sample_size` (30), `juice_price` (0.02 a
 
 ## How it's checked
 
-**Proved,** for every shift that runs to its end:
-- Every orange that was picked that day or came out of storage ends up in exactly one carton, in storage or in the juice bin.
-- A carton ships only with its buyer's exact count and grade, and within their allowance for size. A carton that's closed and meets those terms does ship.
-- At each pass, an orange goes to the first matching outlet that has room. How fast packers make room is only tested.
-- An order never gets more cartons than it asked for, or any outside its days.
-- Only the next day can be played, and a refused plan leaves the game as it was. That good plans are accepted is only tested.
+### Proved of a shift
 
-It's also proved that a route can open a saved game or shift only for its player or a manager. That trusts the library's sign-in and store, and doesn't cover the indexes of each game's player, season and earnings, whose privacy is only tested.
+These are about calls that don't panic, and they stop before the JSON.
 
-**Checked at run time,** on every change to the data: only a manager changes orchards, buyers and seasons, only its player changes a game, and a season or a played shift is never edited.
+- **Oranges.** Every orange that was picked that day or came out of storage ends up in exactly one carton, in storage or in the juice bin.
+- **Cartons.** A carton ships only with its buyer's exact count and grade, and within their allowance for size. A full one that meets those terms does ship. An order never gets more cartons than it asked for, or any outside its days.
+- **Outlets.** On every lap, each orange that isn't cull or spoiled goes to the first matching outlet that has room. A day's cartons, storage, juice and reasons for juice are exactly those that the [rules of the line](src/line_rules.stet) give, including the packers' pace.
+- **No harm.** Those rules never overfill the storage, pack or store cull or spoiled fruit, or juice an orange for want of room while an outlet could have stored it.
+- **Plans.** A plan is accepted if, and only if, it's for the season's next day, its boundaries rise, it fits the outlets and the crew, and it names only bands that exist and orders that are open. Each orange is then in exactly one band. A refused plan leaves the game as it was.
+- **Earnings.** A shift earns each carton's price, the bonus of each order that it filled, and the price of its juice. Nothing is paid for twice, and earnings never fall.
+- **Losses.** Cause by cause, `lost` is as described above: some sharing of the fruit among the orders reaches it, and none beats it. So the way that orders are listed changes no cause's `lost` or `surplus`. `cull`, `lost` and `surplus` add up to the juice.
 
-**Only tested:** laps and the reasons for juice (against a separate model of the line), how fruit is grown and sampled, earnings, reports, their losses (against a search of every way to share a few oranges, and with the orders shuffled), the JSON, and races, crashes and disk faults. A script plays the largest seasons on the built server.
+### Proved of every route
+
+These trust the library's sign-in and store.
+
+- Only a manager changes orchards, buyers and seasons. A season or a played shift is never edited. A game starts in a season that exists, and stays in it.
+- A game starts afresh, and moves on only by a shift that's played as above, with its own season. That shift is saved with it.
+- A game has one saved shift for each day played, and only its player changes either. Its earnings and shipped cartons are the sums of its shifts', and its storage is what the last one stored. These hold on a new server, and each change keeps them true. Games that an older release saved haven't been audited.
+- A route can open a saved game or shift only for its player or a manager. That doesn't cover the indexes of each game's player, season and earnings, whose privacy is only tested.
+
+### Proved of the secrets
+
+A season's summary and view, and the reason that a plan or a day is refused, don't depend on the seed or on an orchard's figures. A game's view depends on them only through today's sample, and a shift and its report only through that day's fruit.
+
+That covers the functions in [src/secrecy.stet](src/secrecy.stet), and that routes add nothing to those is only tested. It says nothing of timing, or of what can be worked out from the fruit: a player with this code could try seeds until one gave their sample, so don't choose a small one.
+
+### Checked at run time
+
+Every change to the data is checked for who made it, that it edits no season or played shift, and that a game keeps its season and has a shift for each day played. Two rules are only checked that way: a season isn't deleted while it has games, and a player has at most 50.
+
+### Only tested
+
+- That nothing panics, on generated seasons and requests. A script plays the largest seasons on the built server.
+- That no reply to a player depends on a season's secrets, or on another player's starting a game or playing a shift. Each test runs the server in two worlds, and compares the replies.
+- How fruit is grown, a report's figures for oranges, orders, outlets and bands, the standings, and the JSON, including that the plan which is played is the one that was sent.
+- Races, crashes and disk faults.
+
+The line and the losses are also tested against separate, plain models.
