@@ -139,6 +139,12 @@ pub State is saved_state.Stored {
 
       // This carries the claims of `Game.play` to all that's saved.
       proved require every id: Text { after.follows(before, id) }
+
+      // A change holds the shifts that it removes in memory while other writers wait, so none may
+      // remove two games.
+      proved require every one: Text, other: Text {
+        if after.has_dropped(before, one) and after.has_dropped(before, other) { one == other }
+      }
     }
 
     // A request may break the rules from here on, and gets a 409 with the rule's message.

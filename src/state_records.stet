@@ -67,6 +67,10 @@ spec fn State.cartons_shipped(self, id: Text, order: Int, days: Int) -> Int {
     + shift.outcome.cartons.count(carton => carton.order == order)
 }
 
+spec fn State.has_dropped(self, before: State, id: Text) -> Bool {
+  before.games.row(id) is not none and @games.row(id) is none
+}
+
 // Nothing of this game is saved.
 spec fn State.lacks(self, id: Text) -> Bool {
   require id.size <= Size.max_items()
