@@ -8,3 +8,5 @@ limits src/main.stet
   may edit ($DATA or data) including $MORE_DATA
   // Every change has to be proved to keep the rules in src/state.stet.
   nobody may use saved_state.Tx.skip_proof
+  // Its `Operator` could add a manager, and is only needed to delete a removed member's games.
+  only src/accounts may use saved_state.Database.background

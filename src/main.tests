@@ -309,6 +309,23 @@ test "the manager sees who has earned most, but not a player who has left" {
   })
 }
 
+test "all of a player's games go when they leave, even if the power fails meanwhile" {
+  with_server(() => {
+    (meg, ann, bo) = (log_in("meg"), sign_up("ann"), sign_up("bo"))
+    season = add_season(meg)
+    for player in [ann, ann, bo, ann] {
+      expect player.post("{start_game(player, season)}/shifts/1", storing).status() == 201
+    }
+
+    expect ann.delete("/me").status() == 204
+    scenarios.power_loss()
+    start([])
+    wait(1m)
+    standings = meg.get("/seasons/{season}/standings")
+    expect standings.int_at("items.size") == 1 and standings.text_at("items.0.player") == "bo"
+  })
+}
+
 test "an old session needs the password to delete the account" {
   with_server(() => {
     ann = sign_up("ann")

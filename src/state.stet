@@ -52,25 +52,28 @@ pub fn State.remove_game(edit self, id: Str) {
   _ = @shifts.remove_range(:under(id))
 }
 
-// Deletes a removed member's games. The library calls it as that member. What a manager defined
-// belongs to the packhouse, and stays.
-pub fn State.remove_member(edit self, edit tx: Tx, _member_id: Str) {
-  // All of the member's games go, with their shifts, and nobody else's do.
-  claim every id: Text {
-    if (old @games).row(id)?.owner == tx.user_id { @lacks(id) } else { @agrees_on(old self, id) }
+// Deletes one of a removed member's games. The library calls it as that member, in a new change
+// each time, until it returns false. What a manager defined belongs to the packhouse, and stays.
+pub fn State.remove_leavers_game(edit self, edit tx: Tx, _member_id: Str) -> Bool {
+  // One of the member's games goes, with its shifts, unless they have none. No other is touched.
+  claim if result {
+    any id: Text {
+      (old @games).row(id)?.owner == tx.user_id
+        and @lacks(id)
+        and every other: Text { other == id or @agrees_on(old self, other) }
+    }
+  } else {
+    every id: Text {
+      @games.row(id)?.owner != tx.user_id and @agrees_on(old self, id)
+    }
   }
 
   // A new table won't compile until it's listed here.
   State { orchards: _, buyers: _, seasons: _, games: _, shifts: _ } = self
   ids = @games.all_with_key(it => it.player, tx.user_id).keys()
   prove every id: Text { ids.has(id) == (@games.row(id)?.owner == tx.user_id) }
-  for done, id in ids {
-    invariant every game_id: Text {
-      if ids[..done].has(game_id) { @lacks(game_id) } else { @agrees_on(old self, game_id) }
-    }
-
-    @remove_game(id)
-  }
+  @remove_game(ids.first() else return false)
+  true
 }
 
 pub State is saved_state.Stored {

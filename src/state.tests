@@ -103,7 +103,7 @@ test "a player has at most 50 games" {
 test "a removed member's games are deleted, and nobody else's are" {
   var state = starting_state(), tx = saved_state.fake_tx("ann", Moment.epoch())
   put_game(edit state, "bo", "second")
-  state.remove_member(edit tx, "ann")
+  while state.remove_leavers_game(edit tx, "ann") {}
   expect state.games.all().keys() == ["second"] and state.shifts.size() == 0
 }
 
@@ -111,7 +111,9 @@ test "a removed member's games are deleted one at a time" {
   var state = starting_state(), tx = saved_state.fake_tx("ann", Moment.epoch())
   for i in 2..=50 { put_game(edit state, "ann", "{i}") }
   for games_left in reverse 0..50 {
-    state.remove_member(edit tx, "ann")
+    expect state.remove_leavers_game(edit tx, "ann")
     expect state.games.size() == games_left
   }
+
+  expect not state.remove_leavers_game(edit tx, "ann")
 }
