@@ -26,6 +26,7 @@ fn start() -> exec.Child {
     settings: [
       exec.EnvVar { name: "MANAGER_NAME", value: "meg" },
       exec.EnvVar { name: "MANAGER_PASSWORD", value: "a long password" },
+      exec.EnvVar { name: "STET_MEMORY", value: "256M" },
     ],
   }
 
@@ -117,6 +118,9 @@ fn main() {
     _ = api.get("/games/{game}/shifts/30")
     _ = api.request("/games/{game}", web.Request { method: "DELETE" })
   }
+
+  // Finished games mustn't use up the memory that the next one needs.
+  for _ in 0..12 { play_through(api, start_largest_game(api, packing_ticks: 1)) }
 
   // On Windows, :term is a kill.
   stopped = exec.stop(server, :term, 10s)
