@@ -3,6 +3,7 @@
 import exec
 import json { Json }
 import settings
+import tasks
 import unix
 import web
 
@@ -14,6 +15,7 @@ data Order is Json { buyer: Text, cartons: Int }
 data Outlet { job: Text, band: Int, order: Int? = none, packers: Int? = none, grade: Text? = none }
 data Plan is Json { boundaries_mm: List<Int>, outlets: List<Outlet> }
 data Totals { from_storage: Int, packed: Int, stored: Int, juiced: Int }
+data Page is Json { items: List<Saved> }
 data Report is Json { oranges: Totals }
 
 // Starts the server, and waits until it says that it's ready.
@@ -35,18 +37,19 @@ fn start() -> exec.Child {
   server
 }
 
-fn log_in() -> web.Client {
+// `route` is /login or /join.
+fn sign_in(route: Url, name: Str) -> web.Client {
   url = settings.url("URL") else panic("URL isn't set")
   var api = web.Client { site: web.site(url) }
-  login = Login { name: "meg", password: "a long password" }
-  token = api.post_json<Session>("/login", json.encode(login)).token
+  login = Login { name, password: "a long password" }
+  token = api.post_json<Session>(route, json.encode(login)).token
   api.auth = web.bearer_from_secret(copy token, url)
   api
 }
 
 // Has as much of everything as is allowed. Every orange is the same, so that all of them compete
 // for every outlet, and each one fills a carton.
-fn start_largest_game(api: web.Client, packing_ticks: Int) -> Text {
+fn add_largest_season(api: web.Client, packing_ticks: Int) -> Text {
   orchard = api.post_json<Saved>(
     "/orchards",
     `{"name":"Even","mean_mm":76,"spread_mm":0,"fancy_percent":100,"choice_percent":0}`,
@@ -70,8 +73,11 @@ fn start_largest_game(api: web.Client, packing_ticks: Int) -> Text {
     .object("equipment", equipment)
     .put("days", List.filled(30, Picking { orchard: orchard.id, oranges: 10_000 }))
     .put("orders", List.filled(100, Order { buyer: buyer.id, cartons: 1_000_000 }))
-  season = api.post_json<Saved>("/seasons", body.finish())
-  api.post_json<Saved>("/games", json.object().put("season", season.id).finish()).id
+  api.post_json<Saved>("/seasons", body.finish()).id
+}
+
+fn start_game(api: web.Client, season: Str) -> Text {
+  api.post_json<Saved>("/games", json.object().put("season", season).finish()).id
 }
 
 // Band 77 is the 76 mm fruit. The last outlet stores what the others leave.
@@ -82,33 +88,50 @@ fn largest_plan() -> Plan {
   Plan { boundaries_mm: List.filled_by(255, at => at + 1), outlets }
 }
 
-fn play_through(api: web.Client, game: Str) {
+// Each shift has an idempotency key, so that its reply is saved too. Returns the longest one's
+// time.
+fn play_through(api: web.Client, game: Str) -> Duration {
   var slowest = 0s
   for day in 1..=30 {
+    request = web.Request {
+      method: "POST",
+      headers: [("idempotency-key", "{game}-{day}")],
+      body: :bytes("application/json", json.encode(largest_plan()).into_bytes()),
+    }
+
     started = Clock.monotonic()
-    totals =
-      api.post_json<Report>("/games/{game}/shifts/{day}", json.encode(largest_plan())).oranges
+    totals = json.decode<Report>(api.request("/games/{game}/shifts/{day}", request).body).oranges
     slowest = max(slowest, Clock.monotonic() - started)
     if totals.packed + totals.stored + totals.juiced != 10_000 + totals.from_storage {
       panic("the oranges don't add up")
     }
   }
 
-  Console.print("The slowest shift took {slowest}.")
+  slowest
 }
 
 fn last_oranges(api: web.Client, game: Str) -> Text {
   api.get_json<json.RawJson>("/games/{game}/shifts/30/oranges").text()
 }
 
+// Waits up to a minute.
+fn wait_until_no_games(manager: web.Client, season: Str) {
+  for _ in 0..300 {
+    if manager.get_json<Page>("/seasons/{season}/standings").items.is_empty() { return }
+    _ = tasks.sleep(200ms)
+  }
+
+  panic("the games weren't deleted")
+}
+
 fn main() {
   var server = start()
-  api = log_in()
+  api = sign_in("/login", "meg")
 
   // The fastest packers make the most cartons, and the slowest send the most fruit around.
   for packing_ticks in [1, 1_000] {
-    game = start_largest_game(api, packing_ticks)
-    play_through(api, game)
+    game = start_game(api, add_largest_season(api, packing_ticks))
+    Console.print("The slowest shift took {play_through(api, game)}.")
     before = last_oranges(api, game)
 
     _ = exec.stop(server, :kill, 0s)
@@ -119,8 +142,14 @@ fn main() {
     _ = api.request("/games/{game}", web.Request { method: "DELETE" })
   }
 
-  // Finished games mustn't use up the memory that the next one needs.
-  for _ in 0..12 { play_through(api, start_largest_game(api, packing_ticks: 1)) }
+  // All that one player may save is several times the server's memory. Others can still join and
+  // play, and it's all deleted when that player leaves.
+  (ann, season) = (sign_in("/join", "ann"), add_largest_season(api, packing_ticks: 1))
+  for _ in 0..50 { _ = play_through(ann, start_game(ann, season)) }
+  bo = sign_in("/join", "bo")
+  _ = play_through(bo, start_game(bo, season))
+  for player in [ann, bo] { _ = player.request("/me", web.Request { method: "DELETE" }) }
+  wait_until_no_games(api, season)
 
   // On Windows, :term is a kill.
   stopped = exec.stop(server, :term, 10s)
