@@ -32,7 +32,9 @@ pub type State {
   pub buyers: store.Table<Text, Buyer> = store.Table(),
   pub seasons: store.Table<Text, Season> = store.Table(),
   pub games: store.Table<Text, Private<Entry>, store.InMemory, GameIndexes> = store.Table(),
-  pub shifts: store.Table<(Text, Int), Private<Shift>> = store.Table(),  // by game and day
+
+  // By game and day. A shift lists every orange, so one player's alone could fill the memory.
+  pub shifts: store.Table<(Text, Int), Private<Shift>, store.OnDisk> = store.Table(),
 }
 
 pub State is store.Tables
