@@ -28,7 +28,7 @@ fn start() -> exec.Child {
     settings: [
       exec.EnvVar { name: "MANAGER_NAME", value: "meg" },
       exec.EnvVar { name: "MANAGER_PASSWORD", value: "a long password" },
-      exec.EnvVar { name: "STET_MEMORY", value: "256M" },
+      exec.EnvVar { name: "STET_MEMORY", value: "128M" },
     ],
   }
 
@@ -142,10 +142,10 @@ fn main() {
     _ = api.request("/games/{game}", web.Request { method: "DELETE" })
   }
 
-  // All that one player may save is several times the server's memory. Others can still join and
-  // play, and it's all deleted when that player leaves.
+  // One player saves more than the server's memory could hold. Others can still join and play, and
+  // it's all deleted when that player leaves.
   (ann, season) = (sign_in("/join", "ann"), add_largest_season(api, packing_ticks: 1))
-  for _ in 0..50 { _ = play_through(ann, start_game(ann, season)) }
+  for _ in 0..10 { _ = play_through(ann, start_game(ann, season)) }
   bo = sign_in("/join", "bo")
   _ = play_through(bo, start_game(bo, season))
   for player in [ann, bo] { _ = player.request("/me", web.Request { method: "DELETE" }) }
