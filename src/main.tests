@@ -80,14 +80,14 @@ test "a buyer who makes no sense is refused" {
 }
 
 // Adds an orchard and a buyer, and returns a request for the fixtures' `short_season`.
-fn season_body(manager: TestClient) -> Text {
+fn season_body(manager: TestClient, days: Size = 3) -> Text {
   orchard = manager.post("/orchards", json.encode(river_block)).text_at("id")
   buyer = manager.post("/buyers", json.encode(grocer)).text_at("id")
   picking = `{"orchard":"ORCHARD","oranges":200}`.replace("ORCHARD", orchard)
   orders = `{"buyer":"BUYER","cartons":8,"last_day":2,"bonus":10},`
     + `{"buyer":"BUYER","cartons":30,"first_day":3,"bonus":50}`
-  `{"name":"Early navels","seed":7,"days":[DAY,DAY,DAY],"orders":[ORDERS]}`
-    .replace("DAY", picking)
+  `{"name":"Early navels","seed":7,"days":[DAYS],"orders":[ORDERS]}`
+    .replace("DAYS", List.filled(days, picking).join(","))
     .replace("ORDERS", orders.replace("BUYER", buyer))
 }
 
@@ -274,6 +274,19 @@ test "a bad plan or the wrong day is refused, and the game is as it was" {
 
     expect ann.post("{game}/shifts/2", packing).text_at("error") == "wrong_day"
     expect ann.get(game).body == before
+  })
+}
+
+test "a player is told that the longest season is over" {
+  with_server(() => {
+    (meg, ann) = (log_in("meg"), sign_up("ann"))
+    game = start_game(ann, meg.post("/seasons", season_body(meg, days: 30)).text_at("id"))
+    for number in 1..=30 {
+      expect ann.post("{game}/shifts/{number}", storing).status() == 201
+    }
+
+    reply = ann.post("{game}/shifts/31", storing)
+    expect reply.status() == 409 and reply.text_at("error") == "season_over"
   })
 }
 
