@@ -290,6 +290,24 @@ test "a player is told that the longest season is over" {
   })
 }
 
+test "any day but the next gets 409, and the reason" (asked: Int) {
+  with_server(() => {
+    ann = sign_up("ann")
+    game = start_game(ann, add_season(log_in("meg")))
+    for today in 1..=3 {
+      if asked != today {
+        wrong = ann.post("{game}/shifts/{asked}", storing)
+        expect wrong.status() == 409 and wrong.text_at("message") == "the next shift is day {today}"
+      }
+
+      expect ann.post("{game}/shifts/{today}", storing).status() == 201
+    }
+
+    late = ann.post("{game}/shifts/{asked}", storing)
+    expect late.status() == 409 and late.text_at("error") == "season_over"
+  })
+}
+
 test "a manager can look at a shift but not play one, and another player can do neither" {
   with_server(() => {
     (meg, ann, bo) = (log_in("meg"), sign_up("ann"), sign_up("bo"))
