@@ -42,21 +42,21 @@ pub fn Game.today(self, season: Season) -> Day? {
 }
 
 // The player names the day, so that a plan that's sent twice isn't used for tomorrow as well.
-pub fn Game.play(edit self, season: Season, day: Day, plan: Plan) -> Shift {
+pub fn Game.play(edit self, season: Season, day: Int, plan: Plan) -> Shift {
   require @shipped.size == season.orders.size
 
   // A workable plan for the next day is always accepted, and nothing else is.
   claim succeeds
     == (day == old @days_played + 1
       and day <= season.days.size
-      and plan.is_workable(season.equipment, season.demands(day, old @shipped)))
+      and plan.is_workable(season.equipment, season.demands(u8(day), old @shipped)))
 
   // Every orange that was picked today or came out of storage ends up in exactly one place, and
   // what's stored is there tomorrow.
   claim if succeeds {
     every orange: Orange {
       result.outcome.places_of(orange)
-        == (old @storage).count_of(orange) + season.crop(day).count_of(orange)
+        == (old @storage).count_of(orange) + season.crop(u8(day)).count_of(orange)
     }
   }
 
@@ -65,10 +65,10 @@ pub fn Game.play(edit self, season: Season, day: Day, plan: Plan) -> Shift {
   // The stored fruit runs first and then the fresh, and on every lap each orange goes to the first
   // matching outlet that has room.
   claim if succeeds {
-    wanted = season.demands(day, old @shipped)
+    wanted = season.demands(u8(day), old @shipped)
     result.outcome.follows_rules(
-      Setup { day, equipment: season.equipment, plan, demands: wanted },
-      old @storage + season.crop(day),
+      Setup { day: u8(day), equipment: season.equipment, plan, demands: wanted },
+      old @storage + season.crop(u8(day)),
     )
   }
 
@@ -118,12 +118,12 @@ pub fn Game.play(edit self, season: Season, day: Day, plan: Plan) -> Shift {
 
   today = @today(season) else fail TurnError.season_over
   if day != today { fail TurnError.wrong_day(today) }
-  demands = season.demands(day, @shipped)
+  demands = season.demands(today, @shipped)
   plan.check(season.equipment, demands)
 
   // Storage is emptied onto the line ahead of the fresh fruit.
-  setup = Setup { day, equipment: season.equipment, plan, demands }
-  outcome = line.run(setup, @storage + season.crop(day))
+  setup = Setup { day: today, equipment: season.equipment, plan, demands }
+  outcome = line.run(setup, @storage + season.crop(today))
   shipped = List.filled_by(@shipped.size, at => Size(@shipped[at] + outcome.cartons_for(at + 1)))
   earnings = earnings_of(season, outcome, @shipped)
   proof due_pay_is_added_worth(season, earnings, outcome, @shipped, shipped)

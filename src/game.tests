@@ -16,7 +16,7 @@ test "an order is filled over two days, and its bonus is paid once" {
 test "stored fruit is packed on a later day, ahead of the fresh" {
   var game = Game(even_season)
   for day in 1..=2 {
-    _ = game.play(even_season, u8(day), plan_of([store_at(2, :fancy)]))
+    _ = game.play(even_season, day, plan_of([store_at(2, :fancy)]))
   }
 
   expect game.storage.size == 110 and game.earnings == 0
@@ -29,9 +29,7 @@ test "stored fruit is packed on a later day, ahead of the fresh" {
 test "storing an orange again doesn't make it fresh" {
   var season = even_season, game = Game(even_season)
   season.equipment.shelf_days = 1
-  for day in 1..=3 {
-    _ = game.play(season, u8(day), plan_of([store_at(2, :fancy)]))
-  }
+  for day in 1..=3 { _ = game.play(season, day, plan_of([store_at(2, :fancy)])) }
 
   expect game.storage.size == 110 and game.storage.all(orange => orange.day >= 2)
 }
@@ -41,8 +39,8 @@ test "days are played once each, in order" {
   expect game.play(even_season, 2, plan_of([])) fails TurnError(:wrong_day(1))
   _ = game.play(even_season, 1, plan_of([]))
   expect game.play(even_season, 1, plan_of([])) fails TurnError(:wrong_day(2))
-  for day in 2..=3 { _ = game.play(even_season, u8(day), plan_of([])) }
-  expect game.play(even_season, u8(each(3, 4)), plan_of([])) fails TurnError(:season_over)
+  for day in 2..=3 { _ = game.play(even_season, day, plan_of([])) }
+  expect game.play(even_season, each(3, 4), plan_of([])) fails TurnError(:season_over)
 }
 
 test "a plan that's refused doesn't use up the day" {

@@ -55,7 +55,7 @@ pub fn report_shows_only_the_shift(
 
 type Answer = played(Game, Shift) | wrong_turn(TurnError) | bad_plan(PlanError)
 
-fn answer_to(take game: Game, season: Season, day: Day, plan: Plan) -> Answer {
+fn answer_to(take game: Game, season: Season, day: Int, plan: Plan) -> Answer {
   shift = game.play(season, day, plan) catch e {
     return match e {
       TurnError(reason) => :wrong_turn(reason)
@@ -71,13 +71,13 @@ pub fn play_shows_only_the_days_fruit(
   one: Season,
   other: Season,
   game: Game,
-  day: Day,
+  day: Int,
   plan: Plan,
 ) -> ProofOnly<Bool> fails nothing {
   claim result
 
   (first, second) = (answer_to(game, one, day, plan), answer_to(game, other, day, plan))
   is_other_fruit =
-    first is :played(_, _) and second is :played(_, _) and one.crop(day) != other.crop(day)
+    first is :played(_, _) and second is :played(_, _) and one.crop(u8(day)) != other.crop(u8(day))
   proof_only(not differ_only_in_secrets(one, other) or is_other_fruit or identical(first, second))
 }

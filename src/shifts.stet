@@ -21,13 +21,14 @@ pub fn add_routes(edit router: http.Router<Text>) {
   router.read("GET /games/:id/shifts/:day/oranges", show_oranges)
 }
 
-fn play(caller: SignedIn<Text>, request: Request, id: Str, day: Day, plan: Plan) -> Response {
+// `day` isn't a Day, or the one after a 30-day season would get 404.
+fn play(caller: SignedIn<Text>, request: Request, id: Str, day: Int, plan: Plan) -> Response {
   database.write(request, caller, (state, tx) => {
     Created(play_and_save(edit state, tx, id, day, plan)).respond()
   })
 }
 
-fn play_and_save(edit state: State, tx: Tx, id: Str, day: Day, plan: Plan) -> Report {
+fn play_and_save(edit state: State, tx: Tx, id: Str, day: Int, plan: Plan) -> Report {
   claim every game_id: Text { state.follows(old state, game_id) }
   claim every game_id: Text {
     if (old state).has_its_shifts(game_id) { state.has_its_shifts(game_id) }
@@ -42,9 +43,9 @@ fn play_and_save(edit state: State, tx: Tx, id: Str, day: Day, plan: Plan) -> Re
     }
   }
 
-  report = Report(season, day, shift)
+  report = Report(season, u8(day), shift)
   state.games.put(id, Private(tx.user_id, entry))
-  state.shifts.insert((id, Int(day)), Private(tx.user_id, shift))
+  state.shifts.insert((id, day), Private(tx.user_id, shift))
   report
 }
 

@@ -33,13 +33,13 @@ pub spec fn State.follows(self, before: State, id: Text) -> Bool {
 
   season = @seasons.row(now.season) else return false
   shift = @shift(id, days + 1) else return false
-  played(was.game, season, u8(days + 1), shift.plan) is some((game, record))
+  played(was.game, season, days + 1, shift.plan) is some((game, record))
     and game == now.game
     and record == shift
 }
 
 // `Game.play`, in a form that a claim can call.
-fn played(take game: Game, season: Season, day: Day, plan: Plan) -> (Game, Shift)? {
+fn played(take game: Game, season: Season, day: Int, plan: Plan) -> (Game, Shift)? {
   shift = game.play(season, day, plan) catch _ { return none }
   (game, shift)
 }
