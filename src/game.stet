@@ -51,6 +51,14 @@ pub fn Game.play(edit self, season: Season, day: Int, plan: Plan) -> Shift {
       and day <= season.days.size
       and plan.is_workable(season.equipment, season.demands(u8(day), old @shipped)))
 
+  // A player who is refused for the day is told truly where their game stands.
+  claim if fails TurnError(reason) {
+    match reason {
+      :season_over => @days_played >= season.days.size
+      :wrong_day(next) => next == @days_played + 1 and next <= season.days.size and next != day
+    }
+  }
+
   // Every orange that was picked today or came out of storage ends up in exactly one place, and
   // what's stored is there tomorrow.
   claim if succeeds {

@@ -32,6 +32,10 @@ pub type Outlet = pack(Packing) | store(Storing)
 pub Outlet is Json { tag = :member("job") }
 
 pub fn Outlet.band(self) -> Int {
+  // The line's rules use this too, so they wouldn't notice a slip in it.
+  claim if self is :pack(job) { result == job.band }
+  claim if self is :store(job) { result == job.band }
+
   match self {
     :pack(packing) => packing.band
     :store(storing) => storing.band

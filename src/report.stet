@@ -59,6 +59,10 @@ pub fn Report.new(season: Season, day: Day, shift: Shift) -> Report {
   claim result.juice.surplus == result.losses.sum(loss => loss.surplus)
   claim result.juice.cull + result.juice.lost + result.juice.surplus == shift.outcome.juice.size
 
+  // The player is shown the plan that ran, and what it earned.
+  claim result.day == day and result.plan == shift.plan and result.earned_from == shift.earnings
+  claim result.earned == shift.earnings.cartons + shift.earnings.bonuses + shift.earnings.juice
+
   outcome = shift.outcome
   breakdown = losses.break_down(outcome.juice, unmet: season.demands(day, shift.shipped))
   Report {

@@ -34,6 +34,14 @@ fn play_and_save(edit state: State, tx: Tx, id: Str, day: Int, plan: Plan) -> Re
     if (old state).has_its_shifts(game_id) { state.has_its_shifts(game_id) }
   }
 
+  // A shift that's accepted is saved under the day that was named, with the plan that was given,
+  // and the report shows its earnings.
+  claim if succeeds {
+    state.shift(id, day) is some(saved)
+      and saved.plan == plan
+      and saved.earnings == result.earned_from
+  }
+
   var entry = access.entry_to_change(state, tx, id)
   season = state.season_of(entry)
   shift = entry.game.play(season, day, plan) catch e {

@@ -96,7 +96,7 @@ spec fn State.entry(self, id: Text) -> Entry? {
   row.read(private_rows.read_as(row.owner))
 }
 
-spec fn State.shift(self, id: Text, day: Int) -> Shift? {
+pub spec fn State.shift(self, id: Text, day: Int) -> Shift? {
   if not (1 <= day <= max_days) { return none }
   row = try @shifts.row((id, day))
   row.read(private_rows.read_as(row.owner))
