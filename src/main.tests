@@ -6,7 +6,7 @@ import server/request_search
 import server/scenarios { Reply, TestClient, anonymous, as_user, day, kill, start, wait }
 import server/two_worlds
 import ./fixtures { grocer, river_block }
-import ./fruit { Orchard }
+import ./fruit { Grade, Orchard }
 import ./market { Buyer, CartonSpec, Money }
 
 with scenarios
@@ -108,6 +108,19 @@ test "a player sees a season's days and orders, but not what would give its frui
   })
 }
 
+test "a season has the settings that its manager gave" {
+  with_server(() => {
+    meg = log_in("meg")
+    equipment = `{"outlets":2,"packers":3,"packing_ticks":4,"table_size":5,"max_laps":6,`
+      + `"storage_size":7,"shelf_days":8}`
+    options = `"sample_size":9,"juice_price":0.10,"equipment":` + equipment
+    id = meg.post("/seasons", season_body(meg).replace(`"seed":7`, options)).text_at("id")
+    season = meg.get("/seasons/{id}")
+    expect season.int_at("sample_size") == 9 and season.json_at("juice_price") == "0.10"
+    expect season.json_at("equipment") == equipment
+  })
+}
+
 test "a season outlives its orchards and buyers" {
   with_server(() => {
     meg = log_in("meg")
@@ -156,6 +169,27 @@ test "every player gets the same sample, however often they look" {
       == 30
     expect ann.get(game).json_at("today") == first.json_at("today")
     expect bo.get(start_game(bo, season)).json_at("today") == first.json_at("today")
+  })
+}
+
+test "a sample shows each orange under its own grade" {
+  with_server(() => {
+    ann = sign_up("ann")
+    shown = ann.get(start_game(ann, add_season(log_in("meg"))))
+    sampled = river_block.pick(seed: 7, day: 1, size: 30)
+    for grade in Grade.all {
+      sizes = sampled.filter(orange => orange.grade == grade).map(orange => Int(orange.mm))
+      expect shown.json_at("today.sample.{grade.name}_mm") == json.encode(sizes.sorted())
+    }
+  })
+}
+
+test "two seasons that are given no seed have different fruit" {
+  with_server(() => {
+    meg = log_in("meg")
+    body = season_body(meg).replace(`"seed":7,`, "")
+    paths = List.filled_by(2, _ => start_game(meg, meg.post("/seasons", body).text_at("id")))
+    expect meg.get(paths[0]).json_at("today") != meg.get(paths[1]).json_at("today")
   })
 }
 

@@ -2,7 +2,7 @@ import ./fixtures { even_season, pack, plan_of, short_season, store_at }
 import ./fruit { CropSize, GoodGrade, Millimetres, Orchard }
 import ./game { Game }
 import ./market { Buyer, CartonSpec, Order, OrderSize }
-import ./plan { Outlet }
+import ./plan { Equipment, Outlet }
 import ./season { Picking }
 
 fn Game.report_on(edit self, season: Season, take outlets: List<Outlet>) -> Report {
@@ -31,6 +31,17 @@ test "an order that's short on its last day is missed, and the fruit that it wan
   last = game.report_on(even_season, [])
   expect last.orders[0].status == :missed
   expect last.juice == JuiceTotals { cull: 0, surplus: 25, lost: 30 }
+}
+
+test "a report shows the fruit that an outlet turned away, and how much went around" {
+  // The packer takes one orange in five, so 11 of the first lap's 55 and 9 of the second's 44.
+  equipment = Equipment { packing_ticks: 5, table_size: 1, max_laps: 2 }
+  season = Season { ..even_season, equipment }
+  var game = Game(season)
+  report = game.report_on(season, [pack(2, 1)])
+  expect report.oranges.sent_around == 44
+  expect json.encode(report)
+    .contains(`[{"outlet":1,"cartons":2,"taken":20,"turned_away":79,"failed_cartons":0}]`)
 }
 
 test "a report's figures add up, whatever the fruit" (seed: Int) {
