@@ -294,6 +294,7 @@ const plan_mistakes: List<(Text, Text, Text)> = [
   (`"order":1`, `"order":2`, "outlets[0].order"),
   (`"packers":10`, `"packers":0`, "outlets[0].packers"),
   (`"packers":10`, `"packers":11`, "outlets"),
+  ("}]", `},{"job":"store","band":1,"grade":"cull"}]`, "outlets[1].grade"),
 ]
 
 test "a bad plan or the wrong day is refused, and the game is as it was" {
@@ -459,6 +460,7 @@ fn set_up_player(name: Str) -> Customer {
   (player, spare, meg) = (sign_up(name), log_in(name), log_in("meg"))
   game = start_game(player, add_season(meg))
   _ = player.post("{game}/shifts/1", storing)
+  _ = meg.put("/buyers/{meg.get("/buyers").text_at("items.0.id")}", json.encode(grocer))
   Customer {
     people: [player],
     staff: [meg],
