@@ -26,7 +26,7 @@ schools=$(post /buyers id '{"name": "School Lunches", "carton_price": 18,
   "carton": {"grade": "choice", "count": 113, "min_mm": 60, "max_mm": 76, "max_off_size": 20}}')
 
 post /seasons id '{
-  "name": "Navel week", "seed": 2027,
+  "name": "Navel week",
   "days": [
     {"orchard": "'"$river"'", "oranges": 2000},
     {"orchard": "'"$ridge"'", "oranges": 2500},
