@@ -1,7 +1,9 @@
 # Notes
 
 ## Open questions
-None.
+1. Should a manager be able to remove a player, or should their number be limited? As built, anyone may join and only a player deletes their games. So one abandoned game keeps its season for good, and enough accounts can fill the server: with the largest season, each can take 3 MB of memory and 250 MB of disk, and one address may open 600 an hour.
+2. May the last manager delete their account? As built they may, anyone can then join under their name as a player, and it takes a restart to add a manager. It could be refused instead.
+3. Should a small seed be refused? As built any is accepted, so that a manager can repeat a harvest. A player could find it by trying seeds, though that shows no fruit that a replay wouldn't.
 
 ## What must always hold
 1. Every orange ends up in exactly one carton, in storage or in the juice bin.
@@ -28,9 +30,11 @@ None.
 - A better grade doesn't stand in for the one that was ordered.
 - A plan is refused if it packs for an order that isn't open that morning. It may leave outlets and packers idle, even all of them.
 - An order is open all season unless it gives its days. One that's missed still pays for the cartons it got, and has no penalty.
+- An outlet's packers work together on one orange at a time, and it keeps its place on the table until it's packed.
 - Fruit that matches no outlet, or only closed ones, goes straight to juice and doesn't go around.
 - Fruit that's in storage when the season ends stays there, and earns nothing.
 - Fruit that only a later day's order could have used is surplus. So is fruit that only a buyer's allowance for off-size fruit would have let in.
+- A report gives each order's status as it stands the next morning.
 - A report's losses are worked out from the saved shift each time it's read, so they follow today's rule however old the shift is.
-- A player may keep 50 games. Deleting an account deletes its games, but not what a manager defined.
+- A player may keep 50 games. Deleting an account deletes its games, one by one over the next few seconds, but not what a manager defined.
 - Someone else's game gets 404, as does a manager's attempt to play or delete it.

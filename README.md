@@ -8,7 +8,9 @@ A citrus packing game for new supervisors, served as a JSON API. A manager defin
     export MANAGER_NAME=meg MANAGER_PASSWORD='a long password'
     tmp/main &
 
-It listens on `HOST` and `PORT` (127.0.0.1:8080), and saves in `DATA` (data/). To add another manager, restart it with a new name and password.
+It listens on `HOST` and `PORT` (127.0.0.1:8080), and saves in `DATA` (data/). To add another manager, restart it with a password and a name that no manager or player has.
+
+Played shifts are kept on disk, and the rest in memory. If the data is from a release that kept shifts in memory, back it up first: the first start moves them, and that release can't open it afterward.
 
 ## Play a shift
 
@@ -75,8 +77,8 @@ These are about calls that don't panic, and they stop before the JSON.
 - **Cartons.** A carton ships only with its buyer's exact count and grade, and within their allowance for size. A full one that meets those terms does ship. An order never gets more cartons than it asked for, or any outside its days.
 - **Outlets.** On every lap, each orange that isn't cull or spoiled goes to the first matching outlet that has room. A day's cartons, storage, juice and reasons for juice are exactly those that the [rules of the line](src/line_rules.stet) give, including the packers' pace.
 - **No harm.** Those rules never overfill the storage, pack or store cull or spoiled fruit, or juice an orange for want of room while an outlet could have stored it.
-- **Plans.** A plan is accepted if, and only if, it's for the season's next day, its boundaries rise, it fits the outlets and the crew, and it names only bands that exist and orders that are open. Each orange is then in exactly one band. A refused plan leaves the game as it was.
-- **Earnings.** A shift earns each carton's price, the bonus of each order that it filled, and the price of its juice. Nothing is paid for twice, and earnings never fall.
+- **Plans.** A plan is accepted if, and only if, it's for the season's next day, its boundaries rise, it fits the outlets and the crew, and it names only bands that exist and orders that are open. Each orange is then in exactly one band. A refused plan leaves the game as it was, and one that's refused for its day gets the true reason.
+- **Earnings.** A shift earns each carton's price, the bonus of each order that it filled, and the price of its juice. Nothing is paid for twice, and earnings never fall. A report shows its shift's plan and earnings.
 - **Losses.** Cause by cause, `lost` is as described above: some sharing of the fruit among the orders reaches it, and none beats it. So the way that orders are listed changes no cause's `lost` or `surplus`. `cull`, `lost` and `surplus` add up to the juice.
 
 ### Proved of every route
@@ -85,6 +87,7 @@ These trust the library's sign-in and store.
 
 - Only a manager changes orchards, buyers and seasons. A season or a played shift is never edited. A game starts in a season that exists, and stays in it.
 - A game starts afresh, and moves on only by a shift that's played as above, with its own season. That shift is saved with it.
+- No change removes more than one game.
 - A game has one saved shift for each day played, and only its player changes either. Its earnings and shipped cartons are the sums of its shifts', and its storage is what the last one stored. These hold on a new server, and each change keeps them true. Games that an older release saved haven't been audited.
 - A route can open a saved game or shift only for its player or a manager. That doesn't cover the indexes of each game's player, season and earnings, whose privacy is only tested.
 
@@ -100,9 +103,10 @@ Every change to the data is checked for who made it, that it edits no season or 
 
 ### Only tested
 
-- That nothing panics, on generated seasons and requests. A script plays the largest seasons on the built server.
+- That nothing panics, on generated seasons and requests. A script plays the largest seasons on the built server, and saves more shifts than its memory could hold.
+- That all of a leaver's games are deleted. Each step is proved to delete one of theirs, unless none is left.
 - That no reply to a player depends on a season's secrets, or on another player's starting a game or playing a shift. Each test runs the server in two worlds, and compares the replies.
-- How fruit is grown, a report's figures for oranges, orders, outlets and bands, the standings, and the JSON, including that the plan which is played is the one that was sent.
+- How fruit is grown, a report's figures for oranges, orders, outlets and bands, the standings, and the JSON. A plan that has been read and accepted is proved to be the one that's played and saved, but reading it is only tested.
 - Races, crashes and disk faults.
 
 The line and the losses are also tested against separate, plain models.
