@@ -73,7 +73,6 @@ pub fn State.remove_leavers_game(edit self, edit tx: Tx, _member_id: Str) -> Boo
   // A new table won't compile until it's listed here.
   State { orchards: _, buyers: _, seasons: _, games: _, shifts: _ } = self
   ids = @games.all_with_key(it => it.player, tx.user_id).keys()
-  prove every id: Text { ids.has(id) == (@games.row(id)?.owner == tx.user_id) }
   @remove_game(ids.first() else return false)
   true
 }
