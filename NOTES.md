@@ -1,31 +1,30 @@
 # Notes
 
-## Open questions
-1. Should a manager be able to remove a player, or should their number be limited? As built, anyone may join and only a player deletes their games. So one abandoned game keeps its season for good, and enough accounts can fill the server: with the largest season, each can take 3 MB of memory and 250 MB of disk, and one address may open 600 an hour.
-2. May the last manager delete their account? As built they may, anyone can then join under their name as a player, and it takes a restart to add a manager. It could be refused instead.
-3. Should a small seed be refused? As built any is accepted, so that a manager can repeat a harvest. A player could find it by trying seeds, though that shows no fruit that a replay wouldn't.
-
 ## What must always hold
 1. Every orange ends up in exactly one carton, in storage or in the juice bin.
 2. A carton ships only with the exact count and grade its buyer asked for.
 3. Fruit goes to the first matching outlet that has room.
 4. A buyer never gets more cartons than they ordered, or any outside the order's days.
-5. Each day is played once, in order, and its result never changes.
+5. Each day is played once, in order, and its result never changes. Its result is where its oranges went and what they earned.
 6. Everyone who plays a season gets the same fruit, sample, crew and orders.
 7. Only I can play my game, and only I and the managers can see it. Only a manager defines orchards, buyers and seasons.
 8. A report counts as lost all the juiced fruit that the day's orders could still have used, and no more.
 9. The way the manager happened to list the orders never changes any cause's lost or surplus.
 10. A game's earnings and shipped cartons are the sums of its shifts', and its storage is what its last shift stored. No carton or bonus is paid for twice.
 11. Players never see a season's seed, or anything of an orchard but its name and the fruit that they sample or run.
+12. A packhouse that has a manager always keeps at least one.
+13. Only I or a manager can remove my account, and nobody else can remove a manager's.
+14. Removing a player deletes all of their games, and changes nobody else's.
 
 ## Other rules
 - A day is a day of the harvest, and a player may play the next one at once.
 - A buyer gives a size range, and how many oranges in a carton may fall outside it. A carton with more goes to juice.
 - Fruit gets into storage only by an outlet that the player sets. A part-filled carton is a leftover, and goes to juice.
-- Anyone who can reach the service may join. One server is one packhouse, whose managers share everything.
+- Anyone who can reach the service may join, a removed player too, and accounts aren't limited.
+- One server is one packhouse, whose managers share everything.
 - A player may replay a season whose fruit they've seen, and delete a poor game, so the standings aren't an exam.
 - A season keeps its orchards and buyers as they were when it was made. It can't be edited, and can be deleted only while it has no games.
-- Not even a manager can read a seed back.
+- Any seed is accepted, and not even a manager can read one back.
 - Sampled oranges are part of the day's fruit, and run with it. Oranges are 20 to 200 mm.
 - A better grade doesn't stand in for the one that was ordered.
 - A plan is refused if it packs for an order that isn't open that morning. It may leave outlets and packers idle, even all of them.
@@ -36,5 +35,7 @@
 - Fruit that only a later day's order could have used is surplus. So is fruit that only a buyer's allowance for off-size fruit would have let in.
 - A report gives each order's status as it stands the next morning.
 - A report's losses are worked out from the saved shift each time it's read, so they follow today's rule however old the shift is.
-- A player may keep 50 games. Deleting an account deletes its games, one by one over the next few seconds, but not what a manager defined.
+- A player may keep 50 games.
+- Whoever removes an account, its tokens and password stop working at once. Its games go one by one over the next few seconds, even across a restart, but what a manager defined stays.
+- A removed account's name is free at once. Whoever takes it gets a new id and no games.
 - Someone else's game gets 404, as does a manager's attempt to play or delete it.
