@@ -401,6 +401,26 @@ test "an old session needs the password to delete the account" {
   })
 }
 
+test "the only manager can't leave, and loses nothing by asking" {
+  with_server(() => {
+    meg = log_in("meg")
+    shift = "{start_game(meg, add_season(meg))}/shifts/1"
+    report = meg.post(shift, packing)
+
+    refusal = meg.delete("/me")
+    expect refusal.status() == 409 and refusal.text_at("error") == "last_manager"
+    expect refusal.text_at("message").contains("add another manager first")
+
+    wait(1m)
+    expect meg.get("/me").json_at("is_manager") == "true" and meg.get(shift).body == report.body
+    impostor = anonymous().post("/join", "name=meg&password=another+password", :form)
+    expect impostor.status() == 409 and impostor.text_at("error") == "taken"
+
+    _ = sign_up("ann")
+    expect meg.delete("/me").status() == 409
+  })
+}
+
 test "when two plans race for one day, only one is played" {
   with_server(() => {
     ann = sign_up("ann")
