@@ -2,10 +2,11 @@
 // everyone's, but can't play or delete them.
 import error
 import server/http
+import server/members
 import server/private_rows { Private }
 import server/saved_state { Tx }
 import ./game { Shift }
-import ./state { Entry, State }
+import ./state { Entry, State, database }
 
 // Managers are the server's staff. Everyone who signs in may play.
 pub const manager_role = 1
@@ -36,4 +37,17 @@ pub fn entry_to_change(state: State, tx: Tx, id: Str) -> Entry {
 
   row = error.found(state.games.get(id))
   row.read(private_rows.read_as(tx.user_id)) else fail error.not_found()
+}
+
+pub fn remove_account(edit tx: Tx, id: Str, permission: members.Permission) {
+  // A manager goes only while there's another.
+  claim before members.remove_account(_, removed, _, _) {
+    if (old tx).members.get(removed) is some(leaver) and leaver.role >= manager_role {
+      any other in (old tx).members.list().items {
+        other.id != removed and other.role >= manager_role
+      }
+    }
+  }
+
+  members.remove_account(edit tx, id, permission, database)
 }

@@ -31,6 +31,13 @@ claim never uses private_rows.read_as except [
   state.State.rules,
 ]
 
+// A packhouse keeps a manager. An account only goes by way of access.stet, whose claim says when it
+// may, and none is ever shut out or demoted.
+claim never uses members.remove_account except [access.remove_account]
+claim never uses members.delete_account
+claim never uses members.disable
+claim never uses members.set_role
+
 // Fruit is only ever grown to be sampled or to be run.
 claim never uses fruit.Orchard.pick except [season.Season.sample, game.Game.play]
 
