@@ -36,6 +36,7 @@
 - A report gives each order's status as it stands the next morning.
 - A report's losses are worked out from the saved shift each time it's read, so they follow today's rule however old the shift is.
 - A player may keep 50 games.
+- From ten minutes after signing in, `DELETE /me` needs my `password`. Without it the answer is 403, even for the only manager.
 - Whoever removes an account, its tokens and password stop working at once. Its games go one by one over the next few seconds, even across a restart, but what a manager defined stays.
 - A removed account's name is free at once. Whoever takes it gets a new id and no games.
 - Someone else's game gets 404, as does a manager's attempt to play or delete it.

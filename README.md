@@ -8,7 +8,7 @@ A citrus packing game for new supervisors, served as a JSON API. A manager defin
     export MANAGER_NAME=meg MANAGER_PASSWORD='a long password'
     tmp/main &
 
-It listens on `HOST` and `PORT` (127.0.0.1:8080), and saves in `DATA` (data/). To add another manager, restart it with a password and a name that no manager or player has.
+It listens on `HOST` and `PORT` (127.0.0.1:8080), and saves in `DATA` (data/). To add another manager, restart it with a password and a name that no manager or player has. It can't be the name of a manager who has left, either: a restart adds nobody under that name, though anyone may join under it as a player.
 
 Played shifts are kept on disk, and the rest in memory. If the data is from a release that kept shifts in memory, back it up first: the first start moves them, and that release can't open it afterward.
 
@@ -51,7 +51,8 @@ A report splits the juice into `cull`, `lost` and `surplus`. `lost` is the most 
 |-|-|-|
 | Anyone | `POST /join`, `POST /login` | Send `name` and `password`, and get a bearer `token` |
 | | `GET /healthz` | |
-| Player | `GET /me`, `DELETE /me`, `POST /logout` | |
+| Player | `GET /me`, `POST /logout` | |
+| | `DELETE /me` | Removes your account and games. The only manager gets 409 `last_manager` |
 | | `GET /seasons`, `GET /seasons/:id` | Days, orders and equipment |
 | | `POST /games`, `GET /games`, `DELETE /games/:id` | Your own games |
 | | `GET /games/:id` | Today's sample, the orders, the storage and the earnings |
@@ -85,6 +86,7 @@ These are about calls that don't panic, and they stop before the JSON.
 
 These trust the library's sign-in and store.
 
+- A manager's account is removed only while there's another manager, and none is ever demoted or shut out.
 - Only a manager changes orchards, buyers and seasons. A season or a played shift is never edited. A game starts in a season that exists, and stays in it.
 - A game starts afresh, and moves on only by a shift that's played as above, with its own season. That shift is saved with it.
 - No change removes more than one game.

@@ -39,6 +39,7 @@ pub fn entry_to_change(state: State, tx: Tx, id: Str) -> Entry {
   row.read(private_rows.read_as(tx.user_id)) else fail error.not_found()
 }
 
+// The accounts are read inside the change, so two managers can't each leave on seeing the other.
 pub fn remove_account(edit tx: Tx, id: Str, permission: members.Permission) {
   // A manager goes only while there's another.
   claim before members.remove_account(_, removed, _, _) {
@@ -49,5 +50,17 @@ pub fn remove_account(edit tx: Tx, id: Str, permission: members.Permission) {
     }
   }
 
+  member = error.found(tx.members.get(id))
+  if is_manager(member.role) and not has_other_manager(tx.members, id) {
+    fail error.conflict(
+      "you're the only manager, so add another manager first",
+      code: "last_manager",
+    )
+  }
+
   members.remove_account(edit tx, id, permission, database)
+}
+
+fn has_other_manager(accounts: members.Members, id: Str) -> Bool {
+  accounts.list().items.any(other => other.id != id and is_manager(other.role))
 }

@@ -19,9 +19,14 @@ fn sign_up(name: Str) -> TestClient {
   as_user(name).with_login(anonymous().post("/join", "name={name}&password={name}+password", :form))
 }
 
-fn log_in(name: Str) -> TestClient {
-  as_user(name)
-    .with_login(anonymous().post("/login", "name={name}&password={name}+password", :form))
+fn try_login(name: Str) -> Reply {
+  anonymous().post("/login", "name={name}&password={name}+password", :form)
+}
+
+fn log_in(name: Str) -> TestClient { as_user(name).with_login(try_login(name)) }
+
+fn restart_with_manager(name: Str) {
+  start(["MANAGER_NAME={name}", "MANAGER_PASSWORD={name} password"])
 }
 
 test "a manager adds, changes and removes an orchard, and a crash loses nothing" {
@@ -418,6 +423,34 @@ test "the only manager can't leave, and loses nothing by asking" {
 
     _ = sign_up("ann")
     expect meg.delete("/me").status() == 409
+  })
+}
+
+test "a manager may leave while another remains, and a restart doesn't bring her back" {
+  with_server(() => {
+    meg = log_in("meg")
+    season = add_season(meg)
+    restart_with_manager("max")
+    expect meg.delete("/me").status() == 204
+    expect log_in("max").delete("/me").text_at("error") == "last_manager"
+
+    restart_with_manager("meg")
+    wait(1m)
+    expect try_login("meg").status() == 401
+    expect log_in("max").get("/seasons").text_at("items.0.id") == season
+  })
+}
+
+test "when the last two managers ask to leave at once, exactly one goes" {
+  with_server(() => {
+    restart_with_manager("max")
+    managers = [log_in("meg"), log_in("max")]
+    statuses =
+      simulate(only: [], () => tasks.map_index(2, at => managers[at].delete("/me").status()))
+    expect statuses.sorted() == [204, 409]
+    for at, manager in managers {
+      expect manager.get("/me").status() == if statuses[at] == 204 { 401 } else { 200 }
+    }
   })
 }
 
