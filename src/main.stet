@@ -18,6 +18,7 @@ import ./fruit
 import ./game
 import ./games
 import ./orchards
+import ./players
 import ./season
 import ./seasons
 import ./secrecy
@@ -43,6 +44,7 @@ claim never uses fruit.Orchard.pick except [season.Season.sample, game.Game.play
 
 fn add_routes(edit router: http.Router<Text>) {
   accounts.add_routes(edit router)
+  players.add_routes(edit router)
   orchards.add_routes(edit router)
   buyers.add_routes(edit router)
   seasons.add_routes(edit router)

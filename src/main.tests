@@ -454,6 +454,44 @@ test "when the last two managers ask to leave at once, exactly one goes" {
   })
 }
 
+fn id_of(player: TestClient) -> Text { player.get("/me").text_at("id") }
+
+test "a manager lists every account, a page at a time" {
+  with_server(() => {
+    (meg, ann, bob) = (log_in("meg"), sign_up("ann"), sign_up("bob"))
+    items = [(meg, true), (ann, false), (bob, false)].map(((player, is_manager)) => {
+      json.object()
+        .put("id", id_of(player))
+        .put("name", player.name)
+        .put("is_manager", is_manager)
+        .finish()
+    })
+
+    first = meg.get("/players?limit=2")
+    expect first.json_at("items") == "[{items[0]},{items[1]}]"
+    second = meg.get("/players?limit=2&from={first.text_at("next")}")
+    expect second.json_at("items") == "[{items[2]}]" and second.json_at("next") == "null"
+    expect meg.get("/players?limit=3").json_at("next") == "null"
+    expect ann.get("/players").status() == 403 and anonymous().get("/players").status() == 401
+  })
+}
+
+test "the next page of accounts misses nobody, whoever has left since the last" {
+  (leaver, rest) = each(("ann", "bob cy"), ("bob", "cy"), ("cy", "bob"))
+  with_server(() => {
+    for name in ["ann", "bob", "cy"] { _ = sign_up(name) }
+    meg = log_in("meg")
+    next = meg.get("/players?limit=2").text_at("next")
+    expect log_in(leaver).delete("/me").status() == 204
+    expect listed(meg.get("/players?from={next}"), "name").join(" ") == rest
+  })
+}
+
+// Returns one field of each item on a page.
+fn listed(page: Reply, field: Str) -> List<Text> {
+  List.filled_by(page.int_at("items.size"), at => page.text_at("items.{at}.{field}"))
+}
+
 test "when two plans race for one day, only one is played" {
   with_server(() => {
     ann = sign_up("ann")
@@ -518,6 +556,7 @@ fn set_up_player(name: Str) -> Customer {
     people: [player],
     staff: [meg],
     staff_only: [
+      "/players/*",
       "/orchards/*",
       "/buyers/*",
       "POST /seasons",
