@@ -64,6 +64,7 @@ A report splits the juice into `cull`, `lost` and `surplus`. `lost` is the most 
 | | `POST /seasons`, `DELETE /seasons/:id` | Up to 30 days of 10,000 oranges, and 100 orders |
 | | `GET /seasons/:id/standings` | Every game, by earnings. A manager may read any of them |
 | | `GET /players` | Every account's `id`, `name` and `is_manager`, oldest first |
+| | `DELETE /players/:id` | Removes a player and their games, as their own `DELETE /me` would. A manager's id gets 403, even your own |
 
 Lists take `limit` and `from`, which is the previous page's `next`. An error has `error`, `message` and, where one is at fault, `field`.
 

@@ -1,5 +1,5 @@
 // Who may do what. A player may do anything with their own games. A manager may also look at
-// everyone's, but can't play or delete them.
+// everyone's, but can't play or delete them, except by removing the player.
 import error
 import server/http
 import server/members
@@ -40,27 +40,42 @@ pub fn entry_to_change(state: State, tx: Tx, id: Str) -> Entry {
 }
 
 // The accounts are read inside the change, so two managers can't each leave on seeing the other.
-pub fn remove_account(edit tx: Tx, id: Str, permission: members.Permission) {
-  // A manager goes only while there's another.
+pub fn remove_own_account(edit tx: Tx) {
+  // Only the caller's account goes, and a manager's only while there's another.
   claim before members.remove_account(_, removed, _, _) {
-    if (old tx).members.get(removed) is some(leaver) and leaver.role >= manager_role {
-      any other in (old tx).members.list().items {
-        other.id != removed and other.role >= manager_role
+    accounts = (old tx).members
+    removed == (old tx).user_id
+      and if accounts.get(removed) is some(leaver) and leaver.role >= manager_role {
+        any other in accounts.list().items { other.id != removed and other.role >= manager_role }
       }
-    }
   }
 
-  member = error.found(tx.members.get(id))
-  if is_manager(member.role) and not has_other_manager(tx.members, id) {
+  member = error.found(tx.members.get(tx.user_id))
+  if is_manager(member.role) and not has_other_manager(tx.members, tx.user_id) {
     fail error.conflict(
       "you're the only manager, so add another manager first",
       code: "last_manager",
     )
   }
 
-  members.remove_account(edit tx, id, permission, database)
+  members.remove_account(edit tx, tx.user_id, members.as_self(), database)
 }
 
 fn has_other_manager(accounts: members.Members, id: Str) -> Bool {
   accounts.list().items.any(other => other.id != id and is_manager(other.role))
+}
+
+// A manager's id gets 403, even if it's the caller's own.
+pub fn remove_player(edit tx: Tx, manager: http.Staff<Text>, id: Str) {
+  // Only the named account goes, and never a manager's.
+  claim before members.remove_account(_, removed, _, _) {
+    removed == id and (old tx).members.get(id) is some(player) and player.role < manager_role
+  }
+
+  member = error.found(tx.members.get(id))
+  if is_manager(member.role) {
+    fail error.forbidden("a manager can't be removed, and may only leave")
+  }
+
+  members.remove_account(edit tx, id, members.as_staff(manager), database)
 }

@@ -47,7 +47,7 @@ fn leave(caller: SignedIn<Text>, request: Request) -> Response {
   password = account.password_if_sent(request)
   members.confirm_caller(request, caller, password, database, grace: 600s)
   database.write(request, caller, (_, tx) => {
-    access.remove_account(edit tx, tx.user_id, members.as_self())
+    access.remove_own_account(edit tx)
     http.empty(204)
   })
 }

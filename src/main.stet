@@ -32,9 +32,9 @@ claim never uses private_rows.read_as except [
   state.State.rules,
 ]
 
-// A packhouse keeps a manager. An account only goes by way of access.stet, whose claim says when it
+// A packhouse keeps a manager. An account only goes by way of access.stet, whose claims say when it
 // may, and none is ever shut out or demoted.
-claim never uses members.remove_account except [access.remove_account]
+claim never uses members.remove_account except [access.remove_own_account, access.remove_player]
 claim never uses members.delete_account
 claim never uses members.disable
 claim never uses members.set_role

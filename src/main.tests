@@ -492,6 +492,90 @@ fn listed(page: Reply, field: Str) -> List<Text> {
   List.filled_by(page.int_at("items.size"), at => page.text_at("items.{at}.{field}"))
 }
 
+fn account_path(player: TestClient) -> Text { "/players/{id_of(player)}" }
+
+test "a removed player is shut out at once, and their games go, but nobody else's" {
+  with_server(() => {
+    (meg, ann, bob) = (log_in("meg"), sign_up("ann"), sign_up("bob"))
+    (season, anns_account, spare) = (add_season(meg), account_path(ann), log_in("ann"))
+    anns_games = List.filled_by(2, _ => start_game(ann, season))
+    for game in anns_games { expect ann.post("{game}/shifts/1", packing).status() == 201 }
+    bobs_game = start_game(bob, season)
+    (report, view) = (bob.post("{bobs_game}/shifts/1", packing), bob.get(bobs_game))
+
+    expect meg.delete(anns_account).status() == 204
+    expect ann.get("/me").status() == 401 and spare.get("/me").status() == 401
+    expect try_login("ann").status() == 401
+
+    wait(5s)
+    for game in anns_games {
+      for path in [game, "{game}/shifts/1", "{game}/shifts/1/oranges"] {
+        expect meg.get(path).status() == 404
+      }
+    }
+
+    expect listed(meg.get("/seasons/{season}/standings"), "id") == [view.text_at("id")]
+    expect bob.get(bobs_game).body == view.body
+    expect bob.get("{bobs_game}/shifts/1").body == report.body
+    expect listed(meg.get("/players"), "name") == ["meg", "bob"]
+    expect meg.delete(anns_account).status() == 404
+  })
+}
+
+test "removing a player frees the season of their abandoned game, despite a crash" {
+  with_server(() => {
+    (meg, ann) = (log_in("meg"), sign_up("ann"))
+    season = add_season(meg)
+    game = start_game(ann, season)
+    expect meg.delete("/seasons/{season}").status() == 409 and meg.delete(game).status() == 404
+
+    expect meg.delete(account_path(ann)).status() == 204
+    kill()
+    start([])
+    wait(5s)
+    expect meg.delete("/seasons/{season}").status() == 204
+  })
+}
+
+test "whoever takes a removed player's name gets none of their games, and loses none" {
+  with_server(() => {
+    (meg, ann) = (log_in("meg"), sign_up("ann"))
+    (season, old_account) = (add_season(meg), account_path(ann))
+    standings = "/seasons/{season}/standings"
+    old_games = List.filled_by(50, _ => start_game(ann, season))
+
+    expect meg.delete(old_account).status() == 204
+    newcomer = sign_up("ann")
+    new_id = newcomer.get(start_game(newcomer, season)).text_at("id")
+    expect meg.get(standings).int_at("items.size") > 1  // The old games haven't all gone yet.
+    expect account_path(newcomer) != old_account
+    for game in old_games { expect newcomer.get(game).status() == 404 }
+
+    wait(5s)
+    expect listed(meg.get(standings), "id") == [new_id]
+    expect listed(newcomer.get("/games"), "id") == [new_id]
+  })
+}
+
+test "only a manager removes an account by its id, and never a manager's" {
+  with_server(() => {
+    (meg, ann, bob) = (log_in("meg"), sign_up("ann"), sign_up("bob"))
+    expect meg.delete(account_path(meg)).status() == 403
+
+    restart_with_manager("max")
+    managers = [meg, log_in("max")]
+    for manager in managers { expect meg.delete(account_path(manager)).status() == 403 }
+    for player in [meg, ann, bob] {
+      path = account_path(player)
+      expect ann.delete(path).status() == 403 and anonymous().delete(path).status() == 401
+    }
+
+    expect meg.delete("/players/nobody").status() == 404
+    expect ann.delete("/players/nobody").status() == 403
+    for name in ["meg", "max", "ann", "bob"] { expect try_login(name).status() == 200 }
+  })
+}
+
 test "when two plans race for one day, only one is played" {
   with_server(() => {
     ann = sign_up("ann")

@@ -1,12 +1,15 @@
 // The routes by which a manager looks after the accounts.
 import json { Json }
-import server/http { Staff }
+import server/http { Request, Response, Staff }
 import server/verbs { Verbs }
 import ./access
 import ./api { Page, PageWanted }
 import ./state { database }
 
-pub fn add_routes(edit router: http.Router<Text>) { router.read("GET /players", list) }
+pub fn add_routes(edit router: http.Router<Text>) {
+  router.read("GET /players", list)
+  router.write("DELETE /players/:id", remove)
+}
 
 data Player is Json { id: Text, name: Text, is_manager: Bool }
 
@@ -18,4 +21,12 @@ fn list(_: Staff<Text>, wanted: PageWanted) -> Page<Player> {
   })
 
   Page { items, next: page.next }
+}
+
+// The player's games go afterward, in the background, as they do when a player leaves.
+fn remove(manager: Staff<Text>, request: Request, id: Str) -> Response {
+  database.write(request, manager, (_, tx) => {
+    access.remove_player(edit tx, manager, id)
+    http.empty(204)
+  })
 }
