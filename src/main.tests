@@ -576,6 +576,112 @@ test "only a manager removes an account by its id, and never a manager's" {
   })
 }
 
+test "a player who is removed while playing leaves no game behind" {
+  with_server(() => {
+    (meg, ann) = (log_in("meg"), sign_up("ann"))
+    season = add_season(meg)
+    calls = [
+      meg.new_request("DELETE", account_path(ann), ""),
+      ann.new_request("POST", "/games", json.object().put("season", season).finish()),
+      ann.new_request("POST", "{start_game(ann, season)}/shifts/1", storing),
+    ]
+
+    statuses = simulate(only: [], () => tasks.map_index(3, at => calls[at].send().status()))
+    expect statuses is [204, 201 | 401, 201 | 401]
+    wait(5s)
+    expect meg.delete("/seasons/{season}").status() == 204
+  })
+}
+
+test "whatever fails, a removal takes a player and all of their games, or changes nothing" {
+  with_server(() => {
+    (meg, ann, bob) = (log_in("meg"), sign_up("ann"), sign_up("bob"))
+    (season, anns_account) = (add_season(meg), account_path(ann))
+    for player in [ann, bob, ann] {
+      expect player.post("{start_game(player, season)}/shifts/1", storing).status() == 201
+    }
+
+    reply = simulate(() => {
+      removal = meg.delete(anns_account)
+      wait(5s)
+      removal
+    })
+
+    wait(1m)
+    names = listed(meg.get("/players"), "name")
+    entrants = listed(meg.get("/seasons/{season}/standings"), "player").sorted()
+    if reply.end is :status(204) or not names.has("ann") {
+      expect names == ["meg", "bob"] and entrants == ["bob"]
+    } else {
+      expect names == ["meg", "ann", "bob"] and entrants == ["ann", "ann", "bob"]
+    }
+  })
+}
+
+type Person = meg | max | ann
+
+type AccountStep =
+  | join(Person)
+  | restart_with(Person)
+  | start_game(Person)
+  | leave(Person)
+  | remove(by: Person, whom: Person)
+
+type AccountSteps = List<AccountStep> where it.size <= 20
+data ModelAccount { client: TestClient, path: Text, is_manager: Bool, games: List<Text> = [] }
+
+fn ModelAccount.new(take client: TestClient, is_manager: Bool) -> ModelAccount {
+  ModelAccount { path: account_path(client), client, is_manager }
+}
+
+test "however people come and go, a manager remains, and just the right accounts and games" (
+  steps: AccountSteps,
+) {
+  with_server(() => {
+    season = add_season(log_in("meg"))
+    var model = Map<Person, ModelAccount>(), past_managers = Set.of([Person.meg])
+    model[:meg] = ModelAccount(log_in("meg"), is_manager: true)
+    for step in steps {
+      match step {
+        :join(person) => if not model.has(person) {
+          model[person] = ModelAccount(sign_up(person.name), is_manager: false)
+        }
+        :restart_with(person) => {
+          restart_with_manager(person.name)
+          if model.has(person) or past_managers.has(person) { continue }
+          model[person] = ModelAccount(log_in(person.name), is_manager: true)
+          past_managers.add(person)
+        }
+        :start_game(person) => if edit model.get(person) is some(player) {
+          player.games.push(start_game(player.client, season))
+        }
+        :leave(person) => {
+          leaver = model.get(person) else continue
+          may = model.any((other, account) => other != person and account.is_manager)
+          expect leaver.client.delete("/me").status() == if may { 204 } else { 409 }
+          if may { _ = model.swap_remove(person) }
+        }
+        :remove(by, whom) => {
+          (some(caller), some(target)) = (model.get(by), model.get(whom)) else continue
+          may = caller.is_manager and not target.is_manager
+          expect caller.client.delete(target.path).status() == if may { 204 } else { 403 }
+          if may { _ = model.swap_remove(whom) }
+        }
+      }
+    }
+
+    wait(5s)
+    remaining = model.values()
+    manager = remaining.first_where(account => account.is_manager) else panic("no manager is left")
+    account_ids = listed(manager.client.get("/players"), "id")
+    game_ids = listed(manager.client.get("/seasons/{season}/standings"), "id")
+    expect account_ids.map(id => "/players/{id}").sorted()
+      == remaining.map(account => account.path).sorted()
+    expect game_ids.map(id => "/games/{id}").sorted()
+      == remaining.flat_map(account => account.games).sorted()
+  })
+}
+
 test "when two plans race for one day, only one is played" {
   with_server(() => {
     ann = sign_up("ann")

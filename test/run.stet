@@ -143,12 +143,13 @@ fn main() {
   }
 
   // One player saves more than the server's memory could hold. Others can still join and play, and
-  // it's all deleted when that player leaves.
+  // it's all deleted when one player is removed and the other leaves.
   (ann, season) = (sign_in("/join", "ann"), add_largest_season(api, packing_ticks: 1))
   for _ in 0..10 { _ = play_through(ann, start_game(ann, season)) }
   bo = sign_in("/join", "bo")
   _ = play_through(bo, start_game(bo, season))
-  for player in [ann, bo] { _ = player.request("/me", web.Request { method: "DELETE" }) }
+  _ = api.request("/players/{ann.get_json<Saved>("/me").id}", web.Request { method: "DELETE" })
+  _ = bo.request("/me", web.Request { method: "DELETE" })
   wait_until_no_games(api, season)
 
   // On Windows, :term is a kill.
