@@ -10,6 +10,10 @@ A citrus packing game for new supervisors, served as a JSON API. A manager defin
 
 It listens on `HOST` and `PORT` (127.0.0.1:8080), and saves in `DATA` (data/). To add another manager, restart it with a password and a name that no manager or player has. It can't be the name of a manager who has left, either: a restart adds nobody under that name, though anyone may join under it as a player.
 
+**Run it where only staff can reach it.** Anyone who can reach the service may join, a removed player too, and accounts aren't limited. One account's 50 games of the largest season can take about 3 MB of memory and 250 MB of disk, or 320 MB with very uneven fruit. Its replies to requests that have an `idempotency-key` are also kept on disk for a day, up to 100,000 of them, and 10,000 large ones take about 60 MB.
+
+A manager can remove players even when the memory is full. Give the server at least 128 MB, or nobody may be able to log in then.
+
 Played shifts are kept on disk, and the rest in memory. If the data is from a release that kept shifts in memory, back it up first: the first start moves them, and that release can't open it afterward.
 
 ## Play a shift
@@ -88,11 +92,12 @@ These are about calls that don't panic, and they stop before the JSON.
 
 These trust the library's sign-in and store.
 
+- An account is removed only by its owner or a manager, and a manager's only by its owner.
 - A manager's account is removed only while there's another manager, and none is ever demoted or shut out.
 - Only a manager changes orchards, buyers and seasons. A season or a played shift is never edited. A game starts in a season that exists, and stays in it.
 - A game starts afresh, and moves on only by a shift that's played as above, with its own season. That shift is saved with it.
 - No change removes more than one game.
-- A game has one saved shift for each day played, and only its player changes either. Its earnings and shipped cartons are the sums of its shifts', and its storage is what the last one stored. These hold on a new server, and each change keeps them true. Games that an older release saved haven't been audited.
+- A game has one saved shift for each day played, and only its player changes either. Deleting a removed player's games counts as that player's change. A game's earnings and shipped cartons are the sums of its shifts', and its storage is what the last one stored. These hold on a new server, and each change keeps them true. Games that an older release saved haven't been audited.
 - A route can open a saved game or shift only for its player or a manager. That doesn't cover the indexes of each game's player, season and earnings, whose privacy is only tested.
 
 ### Proved of the secrets
@@ -108,9 +113,10 @@ Every change to the data is checked for who made it, that it edits no season or 
 ### Only tested
 
 - That nothing panics, on generated seasons and requests. A script plays the largest seasons on the built server, and saves more shifts than its memory could hold.
-- That all of a leaver's games are deleted. Each step is proved to delete one of theirs, unless none is left.
+- That a removal which is allowed goes through, ends the account's tokens and password, and frees its name. The list of accounts is only tested too.
+- That all of a removed account's games are deleted, whoever removed it. Each step is proved to delete one of its games, unless none is left, and to change no other.
 - That no reply to a player depends on a season's secrets, or on another player's starting a game or playing a shift. Each test runs the server in two worlds, and compares the replies.
 - How fruit is grown, a report's figures for oranges, orders, outlets and bands, the standings, and the JSON. A plan that has been read and accepted is proved to be the one that's played and saved, but reading it is only tested.
 - Races, crashes and disk faults.
 
-The line and the losses are also tested against separate, plain models.
+The line, the losses and the accounts are also tested against separate, plain models.
