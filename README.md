@@ -8,7 +8,7 @@ A citrus packing game for new supervisors, served as a JSON API. A manager defin
     export MANAGER_NAME=meg MANAGER_PASSWORD='a long password'
     tmp/main &
 
-It listens on `HOST` and `PORT` (127.0.0.1:8080), and saves in `DATA` (data/). To add another manager, restart it with a password and a name that no manager or player has. It can't be the name of a manager who has left, either: a restart adds nobody under that name, though anyone may join under it as a player.
+It listens on `HOST` and `PORT` (127.0.0.1:8080), and saves in `DATA` (data/). To add another manager, restart it with a password and a name that no manager or player has, and that hasn't been `MANAGER_NAME` before. So a restart doesn't bring back a manager who has left, though anyone may join under that name as a player. A name is used up even if it added nobody because a player had it.
 
 **Run it where only staff can reach it.** Anyone who can reach the service may join, a removed player too, and accounts aren't limited. One account's 50 games of the largest season can take about 3 MB of memory and 250 MB of disk, or 320 MB with very uneven fruit. Its replies to requests that have an `idempotency-key` are also kept on disk for a day, up to 100,000 of them, and 10,000 large ones take about 60 MB.
 

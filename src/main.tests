@@ -441,6 +441,17 @@ test "a manager may leave while another remains, and a restart doesn't bring her
   })
 }
 
+test "a restart under a player's name adds no manager, even once that player has left" {
+  with_server(() => {
+    player = sign_up("max")
+    restart_with_manager("max")
+    expect player.get("/me").json_at("is_manager") == "false"
+    expect player.delete("/me").status() == 204
+    restart_with_manager("max")
+    expect try_login("max").status() == 401
+  })
+}
+
 test "when the last two managers ask to leave at once, exactly one goes" {
   with_server(() => {
     restart_with_manager("max")
@@ -639,7 +650,7 @@ test "however people come and go, a manager remains, and just the right accounts
 ) {
   with_server(() => {
     season = add_season(log_in("meg"))
-    var model = Map<Person, ModelAccount>(), past_managers = Set.of([Person.meg])
+    var model = Map<Person, ModelAccount>(), used_names = Set.of([Person.meg])
     model[:meg] = ModelAccount(log_in("meg"), is_manager: true)
     for step in steps {
       match step {
@@ -648,9 +659,11 @@ test "however people come and go, a manager remains, and just the right accounts
         }
         :restart_with(person) => {
           restart_with_manager(person.name)
-          if model.has(person) or past_managers.has(person) { continue }
-          model[person] = ModelAccount(log_in(person.name), is_manager: true)
-          past_managers.add(person)
+          if not model.has(person) and not used_names.has(person) {
+            model[person] = ModelAccount(log_in(person.name), is_manager: true)
+          }
+
+          used_names.add(person)
         }
         :start_game(person) => if edit model.get(person) is some(player) {
           player.games.push(start_game(player.client, season))
