@@ -15,6 +15,9 @@
 12. A packhouse that has a manager always keeps at least one.
 13. Only I or a manager can remove my account, and nobody else can remove a manager's.
 14. Removing a player deletes all of their games, and changes nobody else's.
+15. A debrief counts as lost all the leftovers that the missed orders could have used between them, and no more, however the orders are listed.
+16. A debrief counts every orange picked exactly once, as packed, cull, lost or surplus.
+17. What my cartons and bonuses earned, plus a debrief's `forgone`, is what filling every order would have paid.
 
 ## Other rules
 - A day is a day of the harvest, and a player may play the next one at once.
@@ -32,9 +35,10 @@
 - An outlet's packers work together on one orange at a time, and it keeps its place on the table until it's packed.
 - Fruit that matches no outlet, or only closed ones, goes straight to juice and doesn't go around.
 - Fruit that's in storage when the season ends stays there, and earns nothing.
-- Fruit that only a later day's order could have used is surplus. So is fruit that only a buyer's allowance for off-size fruit would have let in.
+- In a report, fruit that only a later day's order could have used is surplus, though the debrief may count it as lost. In both, fruit that only a buyer's allowance for off-size fruit would have let in is surplus.
 - A report gives each order's status as it stands the next morning.
-- A report's losses are worked out from the saved shift each time it's read, so they follow today's rule however old the shift is.
+- A report's losses and a debrief are worked out from the saved shifts each time they're read, so they follow today's rules however old the game is.
+- A debrief waits for the last day to be played, even if every order is already filled or missed.
 - A player may keep 50 games.
 - From ten minutes after signing in, `DELETE /me` needs my `password`. Without it the answer is 403, even for the only manager.
 - Whoever removes an account, its tokens and password stop working at once. Its games go one by one over the next few seconds, even across a restart, but what a manager defined stays.
