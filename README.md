@@ -63,6 +63,7 @@ A report splits the juice into `cull`, `lost` and `surplus`. `lost` is the most 
 | | `POST /games/:id/shifts/:day` | Plays the day and returns its report. Any day but the next gets 409 |
 | | `GET /games/:id/shifts/:day` | That report again |
 | | `GET /games/:id/shifts/:day/oranges` | Each finished carton, and where every orange went |
+| | `GET /games/:id/debrief` | Why orders were missed. Until the last day is played, it gets 409 `season_not_over` |
 | Manager | `GET`, `POST /orchards`; `PUT`, `DELETE /orchards/:id` | `spread_mm` is the sizes' standard deviation, and `drift_mm` how far a day's mean may stray |
 | | `GET`, `POST /buyers`; `PUT`, `DELETE /buyers/:id` | |
 | | `POST /seasons`, `DELETE /seasons/:id` | Up to 30 days of 10,000 oranges, and 100 orders |

@@ -7,6 +7,7 @@ import server/private_rows { Private }
 import server/verbs { Verbs }
 import ./access
 import ./api { Page, PageWanted }
+import ./debrief { Debrief, Ledger }
 import ./fruit { Day, Grade, Orange }
 import ./game { Game }
 import ./market { Money, Order, OrderStatus }
@@ -18,6 +19,7 @@ import ./state { Entry, database }
 pub fn add_routes(edit router: http.Router<Text>) {
   router.read("GET /games", list_own)
   router.read("GET /games/:id", show)
+  router.read("GET /games/:id/debrief", show_debrief)
   router.write("POST /games", create)
   router.write("DELETE /games/:id", delete)
   router.read("GET /seasons/:id/standings", list_standings)
@@ -48,6 +50,20 @@ fn show(caller: SignedIn<Text>, request: Request, id: Str) -> GameView {
   database.read(request, state => {
     entry = access.entry_to_view(state, caller, id)
     game_view(id, entry, state.season_of(entry))
+  })
+}
+
+fn show_debrief(caller: SignedIn<Text>, request: Request, id: Str) -> Debrief {
+  database.read(request, state => {
+    entry = access.entry_to_view(state, caller, id)
+    season = state.season_of(entry)
+    if entry.game.today(season) is some(today) {
+      fail error.conflict("day {today} is still to be played", code: "season_not_over")
+    }
+
+    var ledger = Ledger {}
+    for day in 1..=season.days.size { ledger.add(access.shift_to_view(state, caller, id, day)) }
+    Debrief(season, entry.game, ledger)
   })
 }
 

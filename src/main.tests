@@ -360,6 +360,51 @@ test "a manager can look at a shift but not play one, and another player can do 
   })
 }
 
+const idle = `{"boundaries_mm":[],"outlets":[]}`
+
+// Two days each have 100 fancy oranges of 75 mm. One order wants 50 of them.
+fn add_even_season(manager: TestClient) -> Text {
+  orchard = `{"name":"Even","mean_mm":75,"spread_mm":0,"fancy_percent":100,"choice_percent":0}`
+  buyer = `{"name":"Grocer","carton_price":10,`
+    + `"carton":{"grade":"fancy","count":10,"min_mm":60,"max_mm":90}}`
+  body = `{"name":"Even","orders":[{"buyer":"BUYER","cartons":5,"bonus":20}],`
+    + `"days":[{"orchard":"ORCHARD","oranges":100},{"orchard":"ORCHARD","oranges":100}]}`
+  orchard_id = manager.post("/orchards", orchard).text_at("id")
+  buyer_id = manager.post("/buyers", buyer).text_at("id")
+  manager.post("/seasons", body.replace("ORCHARD", orchard_id).replace("BUYER", buyer_id))
+    .text_at("id")
+}
+
+test "a debrief is for the player and the managers, from the last day until the game is deleted" {
+  with_server(() => {
+    (meg, ann, bob) = (log_in("meg"), sign_up("ann"), sign_up("bob"))
+    game = start_game(ann, add_even_season(meg))
+    path = "{game}/debrief"
+    for number in 1..=2 {
+      for early in [ann.get(path), meg.get(path)] {
+        expect early.status() == 409 and early.text_at("error") == "season_not_over"
+      }
+
+      expect bob.get(path).status() == 404
+      expect ann.post("{game}/shifts/{number}", idle).int_at("juice.lost") == 50
+    }
+
+    view = ann.get(game).body
+    debrief = ann.get(path)
+    expect debrief.status() == 200 and meg.get(path).body == debrief.body
+    expect debrief.json_at("earnings") == "4.00" and debrief.json_at("forgone") == "70.00"
+    expect debrief.json_at("earned_from") == `{"cartons":0.00,"bonuses":0.00,"juice":4.00}`
+    expect debrief.json_at("missed") == `[{"order":1,"buyer":"Grocer","short":5,"forgone":70.00}]`
+
+    kill()
+    start([])
+    expect ann.get(path).body == debrief.body and meg.get(path).body == debrief.body
+    expect bob.get(path).status() == 404 and anonymous().get(path).status() == 401
+    expect ann.get(game).body == view
+    expect ann.delete(game).status() == 204 and ann.get(path).status() == 404
+  })
+}
+
 test "the manager sees who has earned most, but not a player who has left" {
   with_server(() => {
     meg = log_in("meg")
@@ -752,8 +797,12 @@ test "whatever fails, an acknowledged shift is kept and a retry doesn't pay twic
 // The tests below find each route by themselves, and copy the requests that are sent here.
 fn set_up_player(name: Str) -> Customer {
   (player, spare, meg) = (sign_up(name), log_in(name), log_in("meg"))
-  game = start_game(player, add_season(meg))
+  season = add_season(meg)
+  game = start_game(player, season)
   _ = player.post("{game}/shifts/1", storing)
+  finished = start_game(player, season)
+  for number in 1..=3 { _ = player.post("{finished}/shifts/{number}", storing) }
+  _ = player.get("{finished}/debrief")
   _ = meg.put("/buyers/{meg.get("/buyers").text_at("items.0.id")}", json.encode(grocer))
   Customer {
     people: [player],
