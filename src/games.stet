@@ -62,7 +62,10 @@ fn show_debrief(caller: SignedIn<Text>, request: Request, id: Str) -> Debrief {
     }
 
     var ledger = Ledger {}
-    for day in 1..=season.days.size { ledger.add(access.shift_to_view(state, caller, id, day)) }
+    for day in 1..=season.days.size {
+      ledger.add(u8(day), access.shift_to_view(state, caller, id, day))
+    }
+
     Debrief(season, entry.game, ledger)
   })
 }

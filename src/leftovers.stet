@@ -1,0 +1,62 @@
+// The good fruit that a season didn't pack, and what its missed orders could have done with it.
+import ./fruit { Day, Grade, Millimetres, Orange, max_days }
+import ./line { JuiceReason }
+import ./market { Order }
+import ./plan { Equipment }
+
+// Why a leftover didn't reach an order. These are in order of rank.
+pub type Cause =
+  | failed_inspection
+  | part_carton
+  | overflow
+  | spoiled
+  | outlet_closed
+  | no_outlet
+  | left_in_storage
+  | not_stored
+
+// Cull isn't a leftover, so it has no cause.
+pub table cause_of(reason: JuiceReason) -> Cause? {
+  :failed_inspection => :failed_inspection
+  :part_carton       => :part_carton
+  :overflow          => :overflow
+  :spoiled           => :spoiled
+  :outlet_closed     => :outlet_closed
+  :no_outlet         => :no_outlet
+  :cull              => none
+}
+
+// `day` is when it was juiced, and `fate` is why. If it never was, they're the season's last day
+// and `left_in_storage`.
+pub data Leftover { grade: Grade, mm: Millimetres, picked: Day, day: Day, fate: Cause }
+
+pub fn Leftover.new(orange: Orange, day: Day, fate: Cause) -> Leftover {
+  Leftover { grade: orange.grade, mm: orange.mm, picked: orange.day, day, fate }
+}
+
+// Returns none if it couldn't have served the order.
+fn Leftover.cause_for(self, order: Order, equipment: Equipment) -> Cause? {
+  carton = order.buyer.carton
+  nights = if equipment.storage_size == 0 { 0 } else { equipment.shelf_days }
+  fits = @grade == carton.grade and carton.min_mm <= @mm <= carton.max_mm
+  is_in_time = @picked <= order.last_day and order.first_day <= @picked + nights
+  if not (fits and is_in_time) { return none }
+  if @fate is not :left_in_storage and @day < order.first_day { :not_stored } else { @fate }
+}
+
+pub data FruitCount { day: Int, cause: Cause, oranges: Size }
+
+// Counts all the leftovers that could have served an order, by day and then by rank.
+pub fn fruit_for(order: Order, leftovers: [Leftover], equipment: Equipment) -> List<FruitCount> {
+  causes = Cause.all.size
+  var counts = List.filled_by(max_days * causes, at => {
+    FruitCount { day: at / causes + 1, cause: Cause.all[at % causes], oranges: 0 }
+  })
+
+  for leftover in leftovers {
+    cause = leftover.cause_for(order, equipment) else continue
+    counts[(leftover.day - 1) * causes + Int(cause)].oranges += 1
+  }
+
+  counts.filter(count => count.oranges > 0)
+}
