@@ -1,6 +1,5 @@
-import ./fixtures { pack, store_at }
+import ./fixtures { pack, river_block, store_at }
 import ./fruit { CropSize, Day, MeanSize, Millimetres, Orchard }
-import ./leftovers { Cause }
 import ./market { Buyer, CartonSpec, OrderSize, Price }
 import ./plan { Equipment, Plan }
 import ./season { Picking }
@@ -52,6 +51,10 @@ fn debrief_after(season: Season, plans: [Plan]) -> Debrief {
   Debrief(season, game, ledger)
 }
 
+fn Debrief.loss_figures(self) -> List<(Cause, Size)> {
+  @losses.map(loss => (loss.cause, loss.lost))
+}
+
 fn MissedOrder.fruit_figures(self) -> List<(Int, Cause, Size)> {
   @fruit.map(count => (count.day, count.cause, count.oranges))
 }
@@ -61,6 +64,8 @@ const two_days = season_of(List.filled(2, picking(100, 75)), [order_for(5, (1, 2
 test "an order that's short on two days is missed once" {
   debrief = debrief_after(two_days, [idle, idle])
   expect debrief.earnings == 4 and debrief.forgone == 70
+  expect debrief.oranges == SeasonTotals { picked: 200, packed: 0, cull: 0, lost: 50, surplus: 150 }
+  expect debrief.loss_figures() == [(:no_outlet, 50)]
   expect debrief.missed is [MissedOrder { order: 1, buyer: "Grocer", short: 5, .. }]
   expect debrief.missed[0].within_reach == 70
   expect debrief.missed[0].fruit_figures() == [(1, :no_outlet, 100), (2, :no_outlet, 100)]
@@ -70,7 +75,8 @@ test "an order that's filled late isn't missed" {
   debrief = debrief_after(two_days, [idle, packing])
   expect debrief.earnings == 73 and debrief.forgone == 0
   expect debrief.earned_from == Earnings { cartons: 50, bonuses: 20, juice: 3 }
-  expect debrief.missed.is_empty()
+  expect debrief.oranges is SeasonTotals { packed: 50, lost: 0, surplus: 150, .. }
+  expect debrief.losses.is_empty() and debrief.missed.is_empty()
 }
 
 test "a missed order keeps its number, and forgoes only the cartons that it didn't get" {
@@ -92,6 +98,7 @@ test "fruit that would have kept for a later order wasn't stored, however small 
   debrief = debrief_after(Season { ..early_fruit, equipment }, [idle, idle, idle])
   expect debrief.missed[0].within_reach == 60
   expect debrief.missed[0].fruit_figures() == [(1, :not_stored, 100)]
+  expect debrief.oranges.surplus == 60 and debrief.loss_figures() == [(:not_stored, 60)]
 }
 
 test "fruit that couldn't have been kept for an order couldn't have served it" {
@@ -100,12 +107,15 @@ test "fruit that couldn't have been kept for an order couldn't have served it" {
   debrief = debrief_after(Season { ..early_fruit, equipment }, [idle, idle, idle])
   expect debrief.forgone == 60
   expect debrief.missed[0].within_reach == 0 and debrief.missed[0].fruit.is_empty()
+  expect debrief.oranges is SeasonTotals { lost: 0, surplus: 120, .. } and debrief.losses.is_empty()
 }
 
 test "an order can miss fruit that wasn't stored and fruit in a part carton" {
   season = season_of([picking(100, 75), picking(25, 75)], [order_for(6, (2, 2), bonus: 20)])
   debrief = debrief_after(season, [idle, packing])
   expect debrief.earnings == 22.10
+  expect debrief.oranges is SeasonTotals { packed: 20, lost: 40, surplus: 65, .. }
+  expect debrief.loss_figures() == [(:not_stored, 35), (:part_carton, 5)]
   order = debrief.missed[0]
   expect order.short == 4 and order.forgone == 60 and order.within_reach == 60
   expect order.fruit_figures() == [(1, :not_stored, 100), (2, :part_carton, 5)]
@@ -120,6 +130,7 @@ fn hoard_for(order: Order) -> Debrief {
 
 test "fruit that's stored and never packed spoils or is left in storage" {
   debrief = hoard_for(order_for(10, (1, 3), bonus: 20))
+  expect debrief.loss_figures() == [(:left_in_storage, 44), (:spoiled, 22)]
   order = debrief.missed[0]
   expect order.forgone == 120 and order.within_reach == 60
   expect order.fruit_figures() == [(3, :spoiled, 22), (3, :left_in_storage, 44)]
@@ -128,4 +139,126 @@ test "fruit that's stored and never packed spoils or is left in storage" {
 test "fruit that had spoiled by an order's first day couldn't have served it" {
   debrief = hoard_for(order_for(10, (3, 3), bonus: 20))
   expect debrief.missed[0].within_reach == 40
+  expect debrief.oranges.surplus == 22 and debrief.loss_figures() == [(:left_in_storage, 44)]
+}
+
+test "causes that lost the same are listed by rank" {
+  season = season_of([picking(30, 75), picking(30, 75)], [order_for(10, (2, 2))])
+  expect debrief_after(season, [idle, idle]).loss_figures() == [(:no_outlet, 30), (:not_stored, 30)]
+}
+
+// Runs the test once with each order first.
+fn rivals_with_second_day_of(mm: MeanSize) -> Debrief {
+  var orders: List<Order> = [order_for(3, (1, 2), mm: (70, 80)), order_for(3, (1, 1))]
+  orders.swap(0, each(0, 1))
+  debrief_after(season_of([picking(30, 75), picking(30, mm)], orders), [idle, idle])
+}
+
+test "an order that can wait leaves the first day's fruit to one that can't" {
+  debrief = rivals_with_second_day_of(75)
+  expect debrief.oranges.surplus == 0 and debrief.loss_figures() == [(:no_outlet, 60)]
+}
+
+test "fruit that two orders could have used is lost once, but shown for both" {
+  debrief = rivals_with_second_day_of(85)
+  expect debrief.oranges.lost == 30 and debrief.oranges.surplus == 30
+  expect debrief.missed.size == 2
+  for order in debrief.missed {
+    expect order.within_reach == 30 and order.fruit_figures() == [(1, :no_outlet, 30)]
+  }
+}
+
+// This is demo/season.sh's, with seed 1.
+fn demo_season() -> Season {
+  ridge = Orchard {
+    name: "Windy Ridge",
+    mean_mm: 68,
+    spread_mm: 8,
+    drift_mm: 5,
+    fancy_percent: 30,
+    choice_percent: 55,
+  }
+
+  grocer = Buyer {
+    name: "Corner Grocer",
+    carton: CartonSpec { grade: :fancy, count: 88, min_mm: 70, max_mm: 78, max_off_size: 9 },
+    carton_price: 24,
+  }
+
+  harbour = Buyer {
+    name: "Harbour Export",
+    carton: CartonSpec { grade: :fancy, count: 56, min_mm: 80, max_mm: 92, max_off_size: 8 },
+    carton_price: 32,
+  }
+
+  schools = Buyer {
+    name: "School Lunches",
+    carton: CartonSpec { grade: :choice, count: 113, min_mm: 60, max_mm: 76, max_off_size: 20 },
+    carton_price: 18,
+  }
+
+  days: List<Picking> = [
+    Picking { orchard: river_block, oranges: 2_000 },
+    Picking { orchard: ridge, oranges: 2_500 },
+    Picking { orchard: river_block, oranges: 3_000 },
+    Picking { orchard: river_block, oranges: 3_000 },
+    Picking { orchard: ridge, oranges: 2_000 },
+  ]
+  orders: List<Order> = [
+    Order { buyer: grocer, cartons: 7, first_day: 1, last_day: 2, bonus: 40 },
+    Order { buyer: schools, cartons: 16, first_day: 1, last_day: 5, bonus: 60 },
+    Order { buyer: grocer, cartons: 18, first_day: 3, last_day: 5, bonus: 80 },
+    Order { buyer: harbour, cartons: 12, first_day: 4, last_day: 5, bonus: 150 },
+  ]
+  Season { ..season_of(days, orders), equipment: Equipment {} }
+}
+
+test "the demo season is debriefed after README.md's plan and four idle days" {
+  first = Plan {
+    boundaries_mm: [60, 70, 79],
+    outlets: [
+      pack(3, 1, packers: 4),
+      pack(2, 2, packers: 3),
+      pack(3, 2, packers: 3),
+      store_at(4, :fancy),
+    ],
+  }
+
+  debrief = debrief_after(demo_season(), [first, idle, idle, idle, idle])
+  expect debrief.earnings == 414.92 and debrief.forgone == 1_422
+  expect debrief.oranges
+    == SeasonTotals { picked: 12_500, packed: 754, cull: 1_580, lost: 3_926, surplus: 6_240 }
+  expect debrief.loss_figures() == [
+    (:no_outlet, 3_492),
+    (:part_carton, 182),
+    (:not_stored, 162),
+    (:failed_inspection, 85),
+    (:overflow, 5),
+  ]
+  expect debrief.missed.map(order => order.short) == [1, 14, 18, 12]
+  expect debrief.missed[3].within_reach == 534
+  expect debrief.missed[3].fruit_figures()
+    == [(2, :not_stored, 46), (3, :not_stored, 306), (4, :no_outlet, 389), (5, :no_outlet, 121)]
+}
+
+test "a hundred overlapping orders share the largest harvest" {
+  set_time_limit(120s)
+  orchard = Orchard {
+    name: "Wide",
+    mean_mm: 75,
+    spread_mm: 6,
+    fancy_percent: 100,
+    choice_percent: 0,
+  }
+
+  orders = List.filled_by(100, at => {
+    (day, mm) = (u8(1 + (at + 1) % 28), u8(60 + (at + 1) % 25))
+    order_for(300, (day, day + 2), (mm, mm + 5))
+  })
+
+  season = season_of(List.filled(30, Picking { orchard, oranges: 10_000 }), orders)
+  debrief = debrief_after(season, List.filled(30, idle))
+  expect debrief.forgone == 300_000
+  expect debrief.loss_figures() == [(:no_outlet, 175_122), (:not_stored, 16_162)]
+  expect debrief.missed[0].within_reach == 2_820
 }

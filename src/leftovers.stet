@@ -2,7 +2,9 @@
 import ./fruit { Day, Grade, Millimetres, Orange, max_days }
 import ./line { JuiceReason }
 import ./market { Order }
+import ./order_set { OrderSet }
 import ./plan { Equipment }
+import ./sharing { Sharing }
 
 // Why a leftover didn't reach an order. These are in order of rank.
 pub type Cause =
@@ -59,4 +61,38 @@ pub fn fruit_for(order: Order, leftovers: [Leftover], equipment: Equipment) -> L
   }
 
   counts.filter(count => count.oranges > 0)
+}
+
+// An order, and how many oranges it ended the season short of.
+pub data Shortfall { order: Order, oranges: Size }
+
+// Returns what each cause lost, by rank. That's how many more leftovers the orders could have used
+// between them with this cause than with just the earlier ones.
+pub fn lost_by_rank(leftovers: [Leftover], unmet: [Shortfall], equipment: Equipment) -> List<Size> {
+  var sharing = Sharing(leftovers.size, wanted: unmet.map(shortfall => shortfall.oranges))
+  var lost = List<Size>()
+  for rank in 0..Cause.all.size {
+    sharing.fill(takers_of(leftovers, unmet, equipment, ranks: rank + 1))
+    lost.push(sharing.used() - lost.sum())
+  }
+
+  lost
+}
+
+// Returns the orders that each leftover could have served, under the first `ranks` causes.
+fn takers_of(
+  leftovers: [Leftover],
+  unmet: [Shortfall],
+  equipment: Equipment,
+  ranks: Int,
+) -> List<OrderSet> {
+  // Many leftovers are alike, so each kind is only tried against the orders once.
+  var known = Map<Leftover, OrderSet>(), takers = List<OrderSet>()
+  for leftover in leftovers {
+    takers.push(known.get_or_insert_by(leftover, () => OrderSet.of(unmet.size, at => {
+      leftover.cause_for(unmet[at].order, equipment) is some(cause) and Int(cause) < ranks
+    })))
+  }
+
+  takers
 }

@@ -394,6 +394,11 @@ test "a debrief is for the player and the managers, from the last day until the 
     expect debrief.status() == 200 and meg.get(path).body == debrief.body
     expect debrief.json_at("earnings") == "4.00" and debrief.json_at("forgone") == "70.00"
     expect debrief.json_at("earned_from") == `{"cartons":0.00,"bonuses":0.00,"juice":4.00}`
+    expect debrief.json_at("oranges")
+      == `{"picked":200,"packed":0,"cull":0,"lost":50,"surplus":150}`
+    expect debrief.int_at("losses.size") == 1 and debrief.int_at("losses.0.lost") == 50
+    expect debrief.text_at("losses.0.cause") == "no_outlet"
+    expect debrief.text_at("losses.0.advice").contains("give every open order an outlet")
     expect debrief.json_at("missed")
       == `[{"order":1,"buyer":"Grocer","short":5,"forgone":70.00,"fruit":[`
         + `{"day":1,"cause":"no_outlet","oranges":100},{"day":2,"cause":"no_outlet","oranges":100}`
