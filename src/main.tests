@@ -762,6 +762,26 @@ test "when two plans race for one day, only one is played" {
   })
 }
 
+test "a debrief that races the last shift or a deletion shows all of the game or none" {
+  with_server(() => {
+    (meg, ann) = (log_in("meg"), sign_up("ann"))
+    game = start_game(ann, add_even_season(meg))
+    expect ann.post("{game}/shifts/1", idle).status() == 201
+    look = meg.new_request("GET", "{game}/debrief", "")
+    finishing = [look, ann.new_request("POST", "{game}/shifts/2", idle)]
+    deleting = [look, ann.new_request("DELETE", game, "")]
+
+    simulate(only: [], () => {
+      early = tasks.map_index(2, at => finishing[at].send())[0]
+      whole = look.send()
+      late = tasks.map_index(2, at => deleting[at].send())[0]
+      expect whole.int_at("oranges.surplus") == 150
+      expect early.body == whole.body or early.text_at("error") == "season_not_over"
+      expect late.body == whole.body or late.status() == 404
+    })
+  })
+}
+
 test "a game can't start in a season that's being deleted" {
   with_server(() => {
     (meg, ann) = (log_in("meg"), sign_up("ann"))

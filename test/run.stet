@@ -11,12 +11,14 @@ data Login is Json { name: Text, password: Text }
 data Session is Json { token: Text }
 data Saved is Json { id: Text }
 data Picking is Json { orchard: Text, oranges: Int }
-data Order is Json { buyer: Text, cartons: Int }
+data Order is Json { buyer: Text, cartons: Int, first_day: Int = 1, last_day: Int = 30 }
 data Outlet { job: Text, band: Int, order: Int? = none, packers: Int? = none, grade: Text? = none }
 data Plan is Json { boundaries_mm: List<Int>, outlets: List<Outlet> }
 data Totals { from_storage: Int, packed: Int, stored: Int, juiced: Int }
 data Page is Json { items: List<Saved> }
 data Report is Json { oranges: Totals }
+data SeasonTotals { picked: Int, packed: Int, cull: Int, lost: Int, surplus: Int }
+data Debrief is Json { oranges: SeasonTotals }
 
 // Starts the server, and waits until it says that it's ready.
 fn start() -> exec.Child {
@@ -76,6 +78,33 @@ fn add_largest_season(api: web.Client, packing_ticks: Int) -> Text {
   api.post_json<Saved>("/seasons", body.finish()).id
 }
 
+// A hundred orders overlap in their sizes and days, and want about as much fruit as there is.
+fn add_overlapping_season(api: web.Client) -> Text {
+  orchard = api.post_json<Saved>(
+    "/orchards",
+    `{"name":"Wide","mean_mm":75,"spread_mm":6,"fancy_percent":100,"choice_percent":0}`,
+  )
+
+  var orders = List<Order>()
+  for k in 1..=100 {
+    carton = json.object()
+      .put("grade", "fancy")
+      .put("count", 10)
+      .put("min_mm", 60 + k % 25)
+      .put("max_mm", 65 + k % 25)
+    terms = json.object().put("name", "Buyer {k}").put("carton_price", 10).object("carton", carton)
+    buyer = api.post_json<Saved>("/buyers", terms.finish()).id
+    orders.push(Order { buyer, cartons: 300, first_day: 1 + k % 28, last_day: 3 + k % 28 })
+  }
+
+  body = json.object()
+    .put("name", "Overlapping")
+    .put("seed", 1)
+    .put("days", List.filled(30, Picking { orchard: orchard.id, oranges: 10_000 }))
+    .put("orders", orders)
+  api.post_json<Saved>("/seasons", body.finish()).id
+}
+
 fn start_game(api: web.Client, season: Str) -> Text {
   api.post_json<Saved>("/games", json.object().put("season", season).finish()).id
 }
@@ -114,6 +143,21 @@ fn last_oranges(api: web.Client, game: Str) -> Text {
   api.get_json<json.RawJson>("/games/{game}/shifts/30/oranges").text()
 }
 
+// Returns how many oranges were lost.
+fn check_debrief(api: web.Client, game: Str) -> Int {
+  started = Clock.monotonic()
+  totals = api.get_json<Debrief>("/games/{game}/debrief").oranges
+  took = Clock.monotonic() - started
+  Console.print("The debrief took {took}.")
+  if took >= 2s { panic("the debrief is too slow") }
+  if totals.picked != 300_000
+      or totals.packed + totals.cull + totals.lost + totals.surplus != 300_000 {
+    panic("the season's oranges don't add up")
+  }
+
+  totals.lost
+}
+
 // Waits up to a minute.
 fn wait_until_no_games(manager: web.Client, season: Str) {
   for _ in 0..300 {
@@ -139,8 +183,17 @@ fn main() {
     if last_oranges(api, game) != before { panic("the last shift is lost") }
     _ = api.get("/games/{game}")
     _ = api.get("/games/{game}/shifts/30")
+    _ = check_debrief(api, game)
     _ = api.request("/games/{game}", web.Request { method: "DELETE" })
   }
+
+  idled = start_game(api, add_overlapping_season(api))
+  idle = json.encode(Plan { boundaries_mm: [], outlets: [] })
+  for day in 1..=30 {
+    _ = api.post_json<Report>("/games/{idled}/shifts/{day}", idle)
+  }
+
+  if check_debrief(api, idled) != 191_284 { panic("the debrief's lost fruit is wrong") }
 
   // One player saves more than the server's memory could hold. Others can still join and play, and
   // it's all deleted when one player is removed and the other leaves.
