@@ -1,10 +1,12 @@
 // The good fruit that a season didn't pack, and what its missed orders could have done with it.
+part leftovers_rules, proofs/best_allotment
+
 import ./fruit { Day, Grade, Millimetres, Orange, max_days }
 import ./line { JuiceReason }
 import ./market { Order }
 import ./order_set { OrderSet }
 import ./plan { Equipment }
-import ./sharing { Sharing }
+import ./sharing { Sharing, count_held }
 
 // Why a leftover didn't reach an order. These are in order of rank.
 pub type Cause =
@@ -38,10 +40,13 @@ pub fn Leftover.new(orange: Orange, day: Day, fate: Cause) -> Leftover {
 
 // Returns none if it couldn't have served the order.
 fn Leftover.cause_for(self, order: Order, equipment: Equipment) -> Cause? {
+  claim if @could_serve(order, equipment) { result == @why_missed(order) } else { result is none }
+
   carton = order.buyer.carton
   nights = if equipment.storage_size == 0 { 0 } else { equipment.shelf_days }
   fits = @grade == carton.grade and carton.min_mm <= @mm <= carton.max_mm
   is_in_time = @picked <= order.last_day and order.first_day <= @picked + nights
+  prove if is_in_time { @keeps_until(max(@picked, order.first_day), equipment) }
   if not (fits and is_in_time) { return none }
   if @fate is not :left_in_storage and @day < order.first_day { :not_stored } else { @fate }
 }
@@ -69,10 +74,24 @@ pub data Shortfall { order: Order, oranges: Size }
 // Returns what each cause lost, by rank. That's how many more leftovers the orders could have used
 // between them with this cause than with just the earlier ones.
 pub fn lost_by_rank(leftovers: [Leftover], unmet: [Shortfall], equipment: Equipment) -> List<Size> {
+  claim result.size == Cause.all.size
+  claim every ranks in 1..=result.size {
+    is_most_usable(result[..ranks].sum(), leftovers, unmet, equipment, ranks)
+  }
+
   var sharing = Sharing(leftovers.size, wanted: unmet.map(shortfall => shortfall.oranges))
   var lost = List<Size>()
   for rank in 0..Cause.all.size {
-    sharing.fill(takers_of(leftovers, unmet, equipment, ranks: rank + 1))
+    invariant sharing.wanted == unmet.map(shortfall => shortfall.oranges)
+    invariant Allotment { orders: unmet, holders: sharing.holders }.fits(leftovers, equipment, rank)
+    invariant lost.size == rank
+    invariant every ranks in 1..=rank {
+      is_most_usable(lost[..ranks].sum(), leftovers, unmet, equipment, ranks)
+    }
+
+    takers = takers_of(leftovers, unmet, equipment, ranks: rank + 1)
+    sharing.fill(takers)
+    proof filled_sharing_is_best(sharing, takers, leftovers, unmet, equipment, rank + 1)
     lost.push(sharing.used() - lost.sum())
   }
 
@@ -86,9 +105,14 @@ fn takers_of(
   equipment: Equipment,
   ranks: Int,
 ) -> List<OrderSet> {
+  claim lists_takers(result, leftovers, unmet, equipment, ranks)
+
   // Many leftovers are alike, so each kind is only tried against the orders once.
   var known = Map<Leftover, OrderSet>(), takers = List<OrderSet>()
-  for leftover in leftovers {
+  for done, leftover in leftovers {
+    invariant lists_takers(takers, leftovers[..done], unmet, equipment, ranks)
+    invariant every kind, orders in known { are_takers(orders, kind, unmet, equipment, ranks) }
+
     takers.push(known.get_or_insert_by(leftover, () => OrderSet.of(unmet.size, at => {
       leftover.cause_for(unmet[at].order, equipment) is some(cause) and Int(cause) < ranks
     })))

@@ -4,16 +4,24 @@
 // in days too, so a spare orange may only fit in by a chain: it goes to a full order, which passes
 // one of its own to another, and so on to an order with room. This is a maximum flow, but a season
 // can have 30 million pairs of an orange and an order, which is too many to list for `graph`.
+part sharing_rules
+
 import ./order_set { OrderSet }
 
 pub type Sharing {
-  holders: List<u8?>,  // For each orange, the order that has it.
-  room: List<Size>,    // For each order, how many more oranges it would take.
+  pub readonly wanted: List<Size>,  // For each order, the most oranges that it would take.
+  pub readonly holders: List<u8?>,  // For each orange, the order that has it.
+  room: List<Size>,                 // For each order, how many more it would take.
 }
+  claim @room.size == @wanted.size
+  claim every order, room in @room { count_held(@holders, order) + room == @wanted[order] }
 
 // At first every orange is spare.
 pub fn Sharing.new(oranges: Size, take wanted: List<Size>) -> Sharing {
-  Sharing { holders: List.filled(oranges, none), room: wanted }
+  claim result.wanted == wanted and result.holders.size == oranges
+  claim every holder in result.holders { holder is none }
+
+  Sharing { wanted, holders: List.filled(oranges, none), room: wanted }
 }
 
 pub fn Sharing.used(self) -> Size { @holders.count(holder => holder is not none) }
@@ -21,14 +29,26 @@ pub fn Sharing.used(self) -> Size { @holders.count(holder => holder is not none)
 // Moves oranges until no chain leads to an order with room. `takers` has the orders that each
 // orange may go to, which have to include those of any earlier call.
 pub fn Sharing.fill(edit self, takers: [OrderSet]) {
+  proved require @respects(takers)
+  claim @respects(takers) and @wanted == old @wanted
+  claim any full: OrderSet { @keeps_chains_in(full, takers) and @has_filled(full) }
+
   loop {
+    invariant @respects(takers) and @wanted == old @wanted
+
     chains = @find_chains(takers)
     if chains.reached.intersection(@open_orders()).first() is none { return }
     @pass_on(takers, chains.onward)
   }
 }
 
-fn Sharing.open_orders(self) -> OrderSet { OrderSet.of(@room.size, order => @room[order] > 0) }
+fn Sharing.open_orders(self) -> OrderSet {
+  claim every order: Int {
+    result.holds(order) == (0 <= order < @room.size and @room[order] > 0)
+  }
+
+  OrderSet.of(@room.size, order => @room[order] > 0)
+}
 
 data Chains {
   reached: OrderSet,       // The orders that some chain leads to.
@@ -36,9 +56,17 @@ data Chains {
 }
 
 fn Sharing.find_chains(self, takers: [OrderSet]) -> Chains {
+  proved require @respects(takers)
+  claim @keeps_chains_in(result.reached, takers)
+
   // An order's offers are the takers of all the oranges that it has.
   var reached = OrderSet.empty(), offers = List.filled(@room.size, OrderSet.empty())
   for at, holder in @holders {
+    invariant offers.size == @room.size
+    invariant every done in 0..at {
+      is_within(takers[done], if @holders[done] is some(order) { offers[order] } else { reached })
+    }
+
     match holder {
       some(order) => offers[order] = offers[order].union(takers[at])
       none => reached = reached.union(takers[at])
@@ -47,10 +75,23 @@ fn Sharing.find_chains(self, takers: [OrderSet]) -> Chains {
 
   // Each round makes the chains one order longer.
   var followed = OrderSet.empty(), onward = List.filled(@room.size, OrderSet.empty())
+  spec spare_takers = reached
   while followed != reached {
+    invariant is_within(spare_takers, reached) and is_within(followed, reached)
+    invariant every order, offered in offers {
+      if followed.holds(order) { is_within(offered, reached) }
+    }
+
     ends = reached.difference(followed)
     followed = reached
     for order, offered in offers {
+      invariant is_within(followed, reached)
+      invariant every other, others in offers {
+        if followed.holds(other) and (other < order or not ends.holds(other)) {
+          is_within(others, reached)
+        }
+      }
+
       if not ends.has(order) { continue }
       onward[order] = offered.difference(followed)
       reached = reached.union(offered)
@@ -63,8 +104,13 @@ fn Sharing.find_chains(self, takers: [OrderSet]) -> Chains {
 // Moves each orange one step along a chain, if there's room for it. That leaves room one step
 // nearer the spare fruit. No move makes a chain shorter, so no orange comes back, and `fill` ends.
 fn Sharing.pass_on(edit self, takers: [OrderSet], onward: [OrderSet]) {
+  proved require @respects(takers)
+  claim @respects(takers) and @wanted == old @wanted
+
   var open = @open_orders()
   for at in 0..@holders.size {
+    invariant @respects(takers)
+
     holder = @holders[at]
     next = if holder is some(order) { takers[at].intersection(onward[order]) } else { takers[at] }
     taker = next.intersection(open).first() else continue
