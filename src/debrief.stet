@@ -1,9 +1,16 @@
 // What a player is told about a finished season.
+part debrief_rules
+
 import json { Json }
-import ./fruit { Day }
-import ./game { Earnings, Game, Shift }
-import ./leftovers { Cause, FruitCount, Leftover, Shortfall, cause_of, fruit_for, lost_by_rank }
+import ./fruit { Day, Orange }
+import ./game { Earnings, Game, Shift, worth_of }
+import ./leftovers {
+  Cause, FruitCount, Leftover, Shortfall, cause_of, fruit_for, is_most_usable, lost_by_rank,
+  rank_of,
+}
+import ./line { Carton, Juiced, Outcome }
 import ./market { Money, Order }
+import ./plan { Equipment, Plan }
 import ./season { Season }
 
 // What a debrief needs from a game's shifts. They're large, so they're added one at a time.
@@ -15,11 +22,21 @@ pub data Ledger {
 }
 
 pub fn Ledger.add(edit self, day: Day, shift: Shift) {
+  // Each juiced orange is counted as cull, or kept with the day and the reason.
+  spec juice = shift.outcome.juice
+  claim @cull == old @cull + juice.count(juiced => juiced.reason is :cull)
+  claim @juiced == old @juiced + leftovers_in(juice, day)
+  claim @cull + @juiced.size == old @cull + (old @juiced).size + juice.size
+
   @earned.cartons += shift.earnings.cartons
   @earned.bonuses += shift.earnings.bonuses
   @earned.juice += shift.earnings.juice
   @packed += shift.outcome.cartons.sum(carton => carton.oranges.size)
-  for juiced in shift.outcome.juice {
+  for done, juiced in shift.outcome.juice {
+    invariant @cull == old @cull + juice[..done].count(item => item.reason is :cull)
+    invariant @juiced == old @juiced + leftovers_in(juice[..done], day)
+    invariant @cull + @juiced.size == old @cull + (old @juiced).size + done
+
     match cause_of(juiced.reason) {
       some(cause) => @juiced.push(Leftover(juiced.orange, day, cause))
       none => @cull += 1
@@ -66,20 +83,36 @@ pub data MissedOrder {
 
 // The game has to be over, and the ledger has to have all of its shifts.
 pub fn Debrief.new(season: Season, game: Game, ledger: Ledger) -> Debrief {
+  // Cause by cause, what's lost is the most that the missed orders could have used.
+  spec all_leftovers = leftovers_of(season, game, ledger)
+  spec all_unmet = unmet_of(season.orders, game.shipped)
+  claim every ranks in 1..=Cause.all.size {
+    is_most_usable(lost_to(result.losses, ranks), all_leftovers, all_unmet, season.equipment, ranks)
+  }
+
+  claim result.oranges.lost == lost_to(result.losses, Cause.all.size)
+  claim result.oranges.lost + result.oranges.surplus == all_leftovers.size
+
+  // Nobody is blamed for more fruit than they had.
+  claim result.oranges.surplus >= 0
+
+  // Every orange is counted once, and so is all that the orders could have paid.
+  claim result.oranges.packed == ledger.packed and result.oranges.cull == ledger.cull
+  claim if ledger.balances(season, game) and game.days_played == season.days.size {
+    SeasonTotals { picked, packed, cull, lost, surplus } = result.oranges
+    Earnings { cartons, bonuses, juice } = result.earned_from
+    picked == season.days.sum(picking => picking.oranges)
+      and picked == packed + cull + lost + surplus
+      and cartons.units + bonuses.units + result.forgone.units == full_pay(season.orders)
+      and cartons.units + bonuses.units + juice.units == result.earnings.units
+  }
+
   last_day = u8(season.days.size)
   leftovers =
     ledger.juiced + game.storage.map(orange => Leftover(orange, last_day, :left_in_storage))
 
-  var missed = List<MissedOrder>(), unmet = List<Shortfall>()
-  for at, order in season.orders {
-    short = order.cartons - game.shipped[at]
-    if short > 0 {
-      missed.push(MissedOrder(at + 1, order, short, fruit_for(order, leftovers, season.equipment)))
-      unmet.push(Shortfall { order, oranges: short * order.buyer.carton.count })
-    }
-  }
-
-  lost = lost_by_rank(leftovers, unmet, season.equipment)
+  missed = missed_orders(season.orders, game.shipped, leftovers, season.equipment)
+  lost = lost_by_rank(leftovers, shortfalls(season.orders, game.shipped), season.equipment)
   Debrief {
     earnings: game.earnings,
     earned_from: ledger.earned,
@@ -96,12 +129,59 @@ pub fn Debrief.new(season: Season, game: Game, ledger: Ledger) -> Debrief {
   }
 }
 
+fn shortfalls(orders: [Order], shipped: [Size]) -> List<Shortfall> {
+  claim result == unmet_of(orders, shipped)
+
+  List.filled_by(orders.size, at => {
+    order = orders[at]
+    Shortfall { order, oranges: (order.cartons - shipped[at]) * order.buyer.carton.count }
+  })
+}
+
 // `lost` is by rank, which settles ties.
 fn largest_first(lost: [Size]) -> List<SeasonLoss> {
-  Cause.all
-    .map(cause => SeasonLoss { cause, lost: lost[Int(cause)], advice: advice_for(cause) })
-    .filter(loss => loss.lost > 0)
-    .sorted_by(loss => -loss.lost)
+  proved require lost.size == Cause.all.size
+  claim every ranks in 1..=lost.size { lost_to(result, ranks) == lost[..ranks].sum() }
+
+  var losses = List<SeasonLoss>()
+  for rank, cause in Cause.all {
+    invariant every ranks in 1..=lost.size {
+      lost_to(losses, ranks) == lost[..min(ranks, rank)].sum()
+    }
+
+    prove rank_of(cause) == rank
+    if lost[rank] > 0 {
+      losses.push(SeasonLoss { cause, lost: lost[rank], advice: advice_for(cause) })
+    }
+  }
+
+  losses.sorted_by(loss => -loss.lost)
+}
+
+fn missed_orders(
+  orders: [Order],
+  shipped: [Size],
+  leftovers: [Leftover],
+  equipment: Equipment,
+) -> List<MissedOrder> {
+  claim if every at, order in orders { shipped[at] <= order.cartons } {
+    result.sum(order => order.forgone.units) + worth_of(orders, shipped) == full_pay(orders)
+  }
+
+  var missed = List<MissedOrder>()
+  for at, order in orders {
+    invariant if every done in 0..at { shipped[done] <= orders[done].cartons } {
+      missed.sum(done => done.forgone.units) + worth_of(orders[..at], shipped)
+        == full_pay(orders[..at])
+    }
+
+    short = order.cartons - shipped[at]
+    if short > 0 {
+      missed.push(MissedOrder(at + 1, order, short, fruit_for(order, leftovers, equipment)))
+    }
+  }
+
+  missed
 }
 
 fn MissedOrder.new(

@@ -22,7 +22,7 @@ spec fn bonus_due(orders: [Order], at: Int, outcome: Outcome, earlier: [Size]) -
 }
 
 // What the buyers owe in all, once each order has had this many cartons.
-spec fn worth_of(orders: [Order], shipped: [Size]) -> Int {
+pub spec fn worth_of(orders: [Order], shipped: [Size]) -> Int {
   range_list(0, orders.size).sum(at => order_worth(orders[at], shipped.get(at) else 0))
 }
 

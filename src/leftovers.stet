@@ -30,6 +30,10 @@ pub table cause_of(reason: JuiceReason) -> Cause? {
   :cull              => none
 }
 
+claim every reason: JuiceReason {
+  if cause_of(reason) is some(cause) { cause.name == reason.name } else { reason is :cull }
+}
+
 // `day` is when it was juiced, and `fate` is why. If it never was, they're the season's last day
 // and `left_in_storage`.
 pub data Leftover { grade: Grade, mm: Millimetres, picked: Day, day: Day, fate: Cause }
@@ -75,6 +79,7 @@ pub data Shortfall { order: Order, oranges: Size }
 // between them with this cause than with just the earlier ones.
 pub fn lost_by_rank(leftovers: [Leftover], unmet: [Shortfall], equipment: Equipment) -> List<Size> {
   claim result.size == Cause.all.size
+  claim result.sum() <= leftovers.size
   claim every ranks in 1..=result.size {
     is_most_usable(result[..ranks].sum(), leftovers, unmet, equipment, ranks)
   }
@@ -84,7 +89,7 @@ pub fn lost_by_rank(leftovers: [Leftover], unmet: [Shortfall], equipment: Equipm
   for rank in 0..Cause.all.size {
     invariant sharing.wanted == unmet.map(shortfall => shortfall.oranges)
     invariant Allotment { orders: unmet, holders: sharing.holders }.fits(leftovers, equipment, rank)
-    invariant lost.size == rank
+    invariant lost.size == rank and lost.sum() <= leftovers.size
     invariant every ranks in 1..=rank {
       is_most_usable(lost[..ranks].sum(), leftovers, unmet, equipment, ranks)
     }

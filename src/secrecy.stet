@@ -1,6 +1,7 @@
 // Proves that a player learns nothing of a season's seed or its orchards' figures, except through
 // today's sample and the fruit that they've run. Nothing calls this code. It covers the functions
 // that make a reply from a season, so add a claim for each new one.
+import ./debrief { Debrief, Ledger }
 import ./fruit { Day }
 import ./game { Game, Shift, TurnError }
 import ./games { game_view }
@@ -50,6 +51,22 @@ pub fn report_shows_only_the_shift(
   claim result
 
   (first, second) = (Report(one, day, shift), Report(other, day, shift))
+  proof_only(not differ_only_in_secrets(one, other) or identical(first, second))
+}
+
+pub fn debrief_shows_only_the_shifts(
+  one: Season,
+  other: Season,
+  game: Game,
+  ledger: Ledger,
+) -> ProofOnly<Bool> fails nothing {
+  claim result
+
+  (first, second) = (Debrief(one, game, ledger), Debrief(other, game, ledger))
+  prove if differ_only_in_secrets(one, other) {
+    one.days.sum(picking => picking.oranges) == other.days.sum(picking => picking.oranges)
+  }
+
   proof_only(not differ_only_in_secrets(one, other) or identical(first, second))
 }
 
