@@ -33,7 +33,6 @@ pub fn Ledger.add(edit self, day: Day, shift: Shift) {
   @earned.juice += shift.earnings.juice
   @packed += shift.outcome.cartons.sum(carton => carton.oranges.size)
   for done, juiced in shift.outcome.juice {
-    invariant @cull == old @cull + juice[..done].count(item => item.reason is :cull)
     invariant @juiced == old @juiced + leftovers_in(juice[..done], day)
     invariant @cull + @juiced.size == old @cull + (old @juiced).size + done
 
@@ -149,7 +148,6 @@ fn largest_first(lost: [Size]) -> List<SeasonLoss> {
       lost_to(losses, ranks) == lost[..min(ranks, rank)].sum()
     }
 
-    prove rank_of(cause) == rank
     if lost[rank] > 0 {
       losses.push(SeasonLoss { cause, lost: lost[rank], advice: advice_for(cause) })
     }

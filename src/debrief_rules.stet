@@ -63,12 +63,6 @@ pub fn ledger_keeps_step(
   shift = next_game.play(season, day, plan) catch _ { return proof_only(true) }
   next_ledger.add(day, shift)
   proof places_add_up(shift.outcome, game.storage + season.crop(day))
-  prove season.days[..day].sum(picking => picking.oranges)
-    == season.days[..game.days_played].sum(picking => picking.oranges) + season.crop(day).size
-  prove next_ledger.cull + next_ledger.juiced.size
-    == ledger.cull + ledger.juiced.size + shift.outcome.juice.size
-  prove next_ledger.packed + next_ledger.cull + next_ledger.juiced.size + next_game.storage.size
-    == ledger.packed + ledger.cull + ledger.juiced.size + game.storage.size + season.crop(day).size
   proof_only(not ledger.balances(season, game) or next_ledger.balances(season, next_game))
 }
 
@@ -98,11 +92,8 @@ proof fn places_add_up(outcome: Outcome, oranges: [Orange]) {
   placed = packed + outcome.stored + outcome.juice.map(juiced => juiced.orange)
   prove every orange: Orange { placed.count_of(orange) == outcome.places_of(orange) } by {
     packed_by_carton(outcome.cartons, orange)
-    prove outcome.juice.map(juiced => juiced.orange).count_of(orange)
-      == outcome.juice.count(juiced => juiced.orange == orange)
   }
 
   prove is_permutation(placed, oranges)
-  permutation_size(placed, oranges)
   size_by_carton(outcome.cartons)
 }

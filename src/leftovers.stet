@@ -87,12 +87,8 @@ pub fn lost_by_rank(leftovers: [Leftover], unmet: [Shortfall], equipment: Equipm
   var sharing = Sharing(leftovers.size, wanted: unmet.map(shortfall => shortfall.oranges))
   var lost = List<Size>()
   for rank in 0..Cause.all.size {
-    invariant sharing.wanted == unmet.map(shortfall => shortfall.oranges)
     invariant Allotment { orders: unmet, holders: sharing.holders }.fits(leftovers, equipment, rank)
     invariant lost.size == rank and lost.sum() <= leftovers.size
-    invariant every ranks in 1..=rank {
-      is_most_usable(lost[..ranks].sum(), leftovers, unmet, equipment, ranks)
-    }
 
     takers = takers_of(leftovers, unmet, equipment, ranks: rank + 1)
     sharing.fill(takers)
@@ -114,8 +110,7 @@ fn takers_of(
 
   // Many leftovers are alike, so each kind is only tried against the orders once.
   var known = Map<Leftover, OrderSet>(), takers = List<OrderSet>()
-  for done, leftover in leftovers {
-    invariant lists_takers(takers, leftovers[..done], unmet, equipment, ranks)
+  for leftover in leftovers {
     invariant every kind, orders in known { are_takers(orders, kind, unmet, equipment, ranks) }
 
     takers.push(known.get_or_insert_by(leftover, () => OrderSet.of(unmet.size, at => {

@@ -23,10 +23,6 @@ pub fn OrderSet.of(count: Size, is_member: pure fn(Int) -> Bool) -> OrderSet {
 
   var orders = OrderSet.empty()
   for order in 0..count {
-    invariant every other: Int {
-      orders.holds(other) == (0 <= other < order and is_member(other))
-    }
-
     if is_member(order) { orders = orders.union(OrderSet.only(order)) }
   }
 

@@ -63,10 +63,6 @@ pub fn debrief_shows_only_the_shifts(
   claim result
 
   (first, second) = (Debrief(one, game, ledger), Debrief(other, game, ledger))
-  prove if differ_only_in_secrets(one, other) {
-    one.days.sum(picking => picking.oranges) == other.days.sum(picking => picking.oranges)
-  }
-
   proof_only(not differ_only_in_secrets(one, other) or identical(first, second))
 }
 

@@ -34,8 +34,6 @@ pub fn Sharing.fill(edit self, takers: [OrderSet]) {
   claim any full: OrderSet { @keeps_chains_in(full, takers) and @has_filled(full) }
 
   loop {
-    invariant @respects(takers) and @wanted == old @wanted
-
     chains = @find_chains(takers)
     if chains.reached.intersection(@open_orders()).first() is none { return }
     @pass_on(takers, chains.onward)
@@ -62,7 +60,6 @@ fn Sharing.find_chains(self, takers: [OrderSet]) -> Chains {
   // An order's offers are the takers of all the oranges that it has.
   var reached = OrderSet.empty(), offers = List.filled(@room.size, OrderSet.empty())
   for at, holder in @holders {
-    invariant offers.size == @room.size
     invariant every done in 0..at {
       is_within(takers[done], if @holders[done] is some(order) { offers[order] } else { reached })
     }
@@ -85,7 +82,6 @@ fn Sharing.find_chains(self, takers: [OrderSet]) -> Chains {
     ends = reached.difference(followed)
     followed = reached
     for order, offered in offers {
-      invariant is_within(followed, reached)
       invariant every other, others in offers {
         if followed.holds(other) and (other < order or not ends.holds(other)) {
           is_within(others, reached)

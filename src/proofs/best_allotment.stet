@@ -73,7 +73,10 @@ proof fn filled_sharing_is_best(
   best = Allotment { orders: unmet, holders: shared.holders }
   claim is_most_usable(best.used(), leftovers, unmet, equipment, ranks)
 
+  // The sharing is one way to share out the leftovers.
   prove is_permutation(best.orders, unmet) and best.fits(leftovers, equipment, ranks)
+
+  // It reaches a limit that no other way can pass.
   prove every full: OrderSet, way: Allotment {
     if shared.keeps_chains_in(full, takers)
         and shared.has_filled(full)
@@ -85,11 +88,6 @@ proof fn filled_sharing_is_best(
     cut = cut_of(shared.holders, full)
     sharing_reaches_a_limit(shared, full, takers, leftovers, unmet, equipment, ranks)
     no_allotment_passes_a_limit(cut, way, leftovers, equipment, ranks)
-    permutation_sum(
-      way.orders,
-      unmet,
-      shortfall => shortfall_outside(cut, shortfall, leftovers, equipment, ranks),
-    )
   }
 }
 
@@ -141,9 +139,9 @@ proof fn no_allotment_passes_a_limit(
   chosen =
     range_list(0, way.orders.size).map(order => count_held(way.holders, order) <= limits[order])
   held_by_chosen(way.holders, chosen)
+
+  // Each leftover that's used is in the cut, or with an order that keeps to its part of the limit.
   prove every at, holder in way.holders { holder is none or cut[at] or is_chosen(holder, chosen) }
-  prove way.used()
-    <= cut.count(is_in => is_in) + way.holders.count(holder => is_chosen(holder, chosen))
   prove way.holders.count(holder => is_chosen(holder, chosen)) <= limits.sum()
 }
 
