@@ -1,6 +1,6 @@
 # The Packhouse Season
 
-A citrus packing game for new supervisors, served as a JSON API. A manager defines orchards, buyers and a season. Each day a player inspects a small sample, sets size bands and puts packers on outlets. The service runs every orange down the line, and reports the cartons, the orders and the good fruit that those settings lost.
+A citrus packing game for new supervisors, served as a JSON API. A manager defines orchards, buyers and a season. Each day a player inspects a small sample, sets size bands and puts packers on outlets. The service runs every orange down the line, and reports the cartons, the orders and the good fruit that those settings lost. When the season is over, a debrief says why orders were missed.
 
 ## Run it
 
@@ -49,6 +49,24 @@ A report splits the juice into `cull`, `lost` and `surplus`. `lost` is the most 
 
 `losses` gives the causes with advice, costliest first, and `outlets` and `bands` show where to look. Fruit that came closest to shipping is counted first: `failed_inspection`, `part_carton`, `overflow`, `spoiled`, `outlet_closed`, then `no_outlet`. A cause's `lost` is what its fruit adds to the most that the orders could have used of the causes before it.
 
+## Debrief a season
+
+Adding up the reports misleads, since they count an order's shortfall again each day, and call fruit surplus that should have been stored. So once the last day is played, ask for the whole season:
+
+    call /games/$game/debrief | jq
+
+A *leftover* is a fancy or choice orange that was juiced on any day, or is in storage at the end. It *could have served* a missed order if it has the buyer's grade, is inside their size range, and one of the order's days falls from the day it was picked to `shelf_days` days later. If `storage_size` is 0, only the day it was picked counts. For that order, its cause is `not_stored` if it was juiced before the order's first day, `left_in_storage` if it never was, and otherwise the reason it was juiced.
+
+**A debrief ignores the crew, the outlets and how full the storage was.** So it may count fruit as lost that no plan could have packed or stored.
+
+- `earnings` is the game's, and `earned_from` splits it into `cartons`, `bonuses` and `juice`. `forgone` is what the missed orders would still have paid.
+- `oranges` splits all that was `picked` into `packed`, `cull`, `lost` and `surplus`. `lost` is the most leftovers that the missed orders could have used between them, in whole cartons or not. Each serves at most one order, and an order uses no more than it ended the season short of.
+- `losses` gives each cause that lost something, with advice, largest first. Causes rank as in a report, then `left_in_storage` and `not_stored`. A cause's `lost` is what it adds to the most that the orders could have used under the causes before it.
+- `missed` has each missed order, the cartons that it was `short`, and its `forgone`. Its `fruit` counts all the leftovers that could have served it, even those that another order could have used, by the day they were juiced and their cause. Those left in storage have the last day.
+- `within_reach` is what that order alone could have paid for its `fruit`: whole cartons up to `short`, and the bonus if that fills it. If it's less than `forgone`, the leftovers couldn't have filled the order, because the harvest was short or other orders got the fruit.
+
+The largest seasons take about half a second each, and longer when several are asked for at once.
+
 ## Routes
 
 | Who | Route | |
@@ -89,6 +107,14 @@ These are about calls that don't panic, and they stop before the JSON.
 - **Earnings.** A shift earns each carton's price, the bonus of each order that it filled, and the price of its juice. Nothing is paid for twice, and earnings never fall. A report shows its shift's plan and earnings.
 - **Losses.** Cause by cause, `lost` is as described above: some sharing of the fruit among the orders reaches it, and none beats it. So the way that orders are listed changes no cause's `lost` or `surplus`. `cull`, `lost` and `surplus` add up to the juice.
 
+### Proved of a debrief
+
+These are about calls that return, and they stop before the JSON. They take it that the debrief is given each of the game's shifts in order. That the route does so is only tested.
+
+- **Losses.** Cause by cause, `lost` is as described above: some sharing of the leftovers among the missed orders reaches it, and none beats it. So the way that orders are listed doesn't change it.
+- **Oranges.** `packed`, `cull`, `lost` and `surplus` add up to all that was picked, and the last two add up to the leftovers.
+- **Pay.** What the cartons and bonuses earned, plus `forgone`, is what filling every order would have paid. `earned_from` adds up to `earnings`.
+
 ### Proved of every route
 
 These trust the library's sign-in and store.
@@ -103,7 +129,7 @@ These trust the library's sign-in and store.
 
 ### Proved of the secrets
 
-A season's summary and view, and the reason that a plan or a day is refused, don't depend on the seed or on an orchard's figures. A game's view depends on them only through today's sample, and a shift and its report only through that day's fruit.
+A season's summary and view, and the reason that a plan or a day is refused, don't depend on the seed or on an orchard's figures. A game's view depends on them only through today's sample, and a shift and its report only through that day's fruit. A debrief depends on them only through the shifts that were played.
 
 That covers the functions in [src/secrecy.stet](src/secrecy.stet), and that routes add nothing to those is only tested. It says nothing of timing, or of what can be worked out from the fruit: a player with this code could try seeds until one gave their sample, so don't choose a small one.
 
@@ -113,11 +139,12 @@ Every change to the data is checked for who made it, that it edits no season or 
 
 ### Only tested
 
-- That nothing panics, on generated seasons and requests. A script plays the largest seasons on the built server, and saves more shifts than its memory could hold.
+- That nothing panics, on generated seasons and requests. A script plays and debriefs the largest seasons on the built server, and saves more shifts than its memory could hold.
 - That a removal which is allowed goes through, ends the account's tokens and password, and frees its name. The list of accounts is only tested too.
 - That all of a removed account's games are deleted, whoever removed it. Each step is proved to delete one of its games, unless none is left, and to change no other.
 - That no reply to a player depends on a season's secrets, or on another player's starting a game or playing a shift. Each test runs the server in two worlds, and compares the replies.
 - How fruit is grown, a report's figures for oranges, orders, outlets and bands, the standings, and the JSON. A plan that has been read and accepted is proved to be the one that's played and saved, but reading it is only tested.
+- A debrief's list of `missed` orders, the order of its `losses`, and that it waits for the last day. So is that it ends, and in under two seconds.
 - Races, crashes and disk faults.
 
-The line, the losses and the accounts are also tested against separate, plain models.
+The line, the losses, the debrief and the accounts are also tested against separate, plain models.
