@@ -1,5 +1,8 @@
 # Notes
 
+## Open question
+- What should happen to a combined carton that passes inspection when its order is already filled? The ticket says that every one that passes ships, but that would break rule 4. So it doesn't ship, and its oranges go to juice as `part_carton`, as they did before. One that fails is `failed_inspection` whether or not the order is filled, as the ticket says.
+
 ## What must always hold
 1. Every orange ends up in exactly one carton, in storage or in the juice bin.
 2. A carton ships only with the exact count and grade its buyer asked for.
@@ -18,11 +21,15 @@
 15. A debrief counts as lost all the leftovers that the missed orders could have used between them, and no more, however the orders are listed.
 16. A debrief counts every orange picked exactly once, as packed, cull, lost or surplus.
 17. What my cartons and bonuses earned, plus a debrief's `forgone`, is what filling every order would have paid.
+18. Combining part cartons never changes the outlet that an orange drops at, what's stored, or a carton that was filled during the laps.
+19. A combined carton holds only fruit that was packed for its own order in that shift.
 
 ## Other rules
 - A day is a day of the harvest, and a player may play the next one at once.
 - A buyer gives a size range, and how many oranges in a carton may fall outside it. A carton with more goes to juice.
-- Fruit gets into storage only by an outlet that the player sets. A part-filled carton is a leftover, and goes to juice.
+- Fruit gets into storage only by an outlet that the player sets. What's left of an order's part cartons once they're combined goes to juice.
+- In a shift's list of juice, combined cartons that failed follow the overflow. The `part_carton` oranges come last, by outlet and then as they landed.
+- A shift that was played before part cartons were combined keeps its result. Every later shift combines, even in the same game.
 - Anyone who can reach the service may join, a removed player too, and accounts aren't limited.
 - One server is one packhouse, whose managers share everything.
 - A player may replay a season whose fruit they've seen, and delete a poor game, so the standings aren't an exam.
