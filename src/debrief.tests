@@ -225,17 +225,17 @@ test "the demo season is debriefed after README.md's plan and four idle days" {
   }
 
   debrief = debrief_after(demo_season(), [first, idle, idle, idle, idle])
-  expect debrief.earnings == 414.92 and debrief.forgone == 1_422
+  expect debrief.earnings == 430.66 and debrief.forgone == 1_404
   expect debrief.oranges
-    == SeasonTotals { picked: 12_500, packed: 754, cull: 1_580, lost: 3_926, surplus: 6_240 }
+    == SeasonTotals { picked: 12_500, packed: 867, cull: 1_580, lost: 3_813, surplus: 6_240 }
   expect debrief.loss_figures() == [
-    (:no_outlet, 3_492),
-    (:part_carton, 182),
+    (:no_outlet, 3_472),
     (:not_stored, 162),
+    (:part_carton, 89),
     (:failed_inspection, 85),
     (:overflow, 5),
   ]
-  expect debrief.missed.map(order => order.short) == [1, 14, 18, 12]
+  expect debrief.missed.map(order => order.short) == [1, 13, 18, 12]
   expect debrief.missed[3].within_reach == 534
   expect debrief.missed[3].fruit_figures()
     == [(2, :not_stored, 46), (3, :not_stored, 306), (4, :no_outlet, 389), (5, :no_outlet, 121)]

@@ -1,5 +1,5 @@
 // The sorting line: runs one shift's oranges past the outlets, and says where each one ended up.
-part line_harms, line_rules
+part line_combining, line_harms, line_rules
 
 import ./fruit { Day, Orange }
 import ./market { CartonSpec, Demand }
@@ -22,7 +22,7 @@ pub type JuiceReason =
   | outlet_closed      // Its outlets had filled their orders, or the storage.
   | overflow           // Its outlets' tables were full on every lap.
   | failed_inspection  // Its carton had too much off-size fruit.
-  | part_carton        // Its carton wasn't full when the shift ended.
+  | part_carton        // It was still in a part carton once those had been combined.
 
 pub data Juiced { orange: Orange, reason: JuiceReason }
 
@@ -87,6 +87,7 @@ pub fn run(setup: Setup, oranges: [Orange]) -> Outcome {
   }
 
   line.outcome.juice_all(belt, :overflow)
+  line.combine_part_cartons(setup)
   line.outcome.juice_part_cartons(line.open_cartons)
   line.outcome
 }
@@ -290,30 +291,39 @@ fn Line.drop_at(edit self, setup: Setup, at: Size, orange: Orange) {
       @backlogs[at] += setup.equipment.packing_ticks
       @open_cartons[at].push(orange)
       if @open_cartons[at].size == setup.demands[packing.order - 1].carton.count {
-        @close_carton(setup, at, packing.order)
+        oranges = replace(edit @open_cartons[at], [])
+        @close_carton(setup, Carton { order: packing.order, outlet: at + 1, oranges })
       }
     }
   }
 }
 
-fn Line.close_carton(edit self, setup: Setup, at: Size, order: Int) {
-  require @shipped[order - 1] < setup.demands[order - 1].cartons
+// Inspects a full carton, and ships it or juices it.
+fn Line.close_carton(edit self, setup: Setup, take carton: Carton) {
+  require not @is_one_too_many(setup, carton)
   proved require @has_shipped_as_ordered(setup.demands)
   claim @has_shipped_as_ordered(setup.demands)
-  claim every item: Orange { @places_of(item) == (old self).places_of(item) }
+  claim every item: Orange {
+    @places_of(item) == (old self).places_of(item) + (old carton).oranges.count_of(item)
+  }
 
   // A carton that the buyer would take is never thrown away.
-  spec closed = Carton { order, outlet: at + 1, oranges: (old @open_cartons)[at] }
-  claim @floor() == (old self).floor().after_closing(at, closed, setup.demands[order - 1].carton)
+  claim @floor()
+    == (old self).floor().after_closing(old carton, setup.demands[(old carton).order - 1].carton)
 
-  oranges = replace(edit @open_cartons[at], [])
-  if setup.demands[order - 1].carton.accepts(oranges) {
-    @outcome.cartons.push(Carton { order, outlet: at + 1, oranges })
-    @shipped[order - 1] += 1
+  if setup.demands[carton.order - 1].carton.accepts(carton.oranges) {
+    @shipped[carton.order - 1] += 1
+    @outcome.cartons.push(carton)
   } else {
-    @outcome.juice_all(oranges, :failed_inspection)
-    @outcome.tallies[at].failed_cartons += 1
+    @outcome.juice_all(carton.oranges, :failed_inspection)
+    @outcome.tallies[carton.outlet - 1].failed_cartons += 1
   }
+}
+
+// The carton would pass inspection, but its order is already filled.
+fn Line.is_one_too_many(self, setup: Setup, carton: Carton) -> Bool {
+  demand = setup.demands[carton.order - 1]
+  @shipped[carton.order - 1] >= demand.cartons and demand.carton.accepts(carton.oranges)
 }
 
 fn Outcome.juice_all(edit self, oranges: [Orange], reason: JuiceReason) {

@@ -82,6 +82,47 @@ test "two outlets can't both ship an order's last carton" {
   expect outcome.packed() == "2: [2, 3, 5]" and outcome.juiced(:part_carton) == [1, 4]
 }
 
+// There's an outlet for each item of `orders`, and oranges land at them in turn.
+fn taking_turns(orders: [Int], sizes: [Int], cartons: Size = 9) -> Outcome {
+  equipment = Equipment { ..slow, packing_ticks: orders.size }
+  var setup = setup_of(orders.map(order => pack(2, order)), equipment)
+  setup.demands = List.filled(2, Demand { carton: three_fancy, cartons })
+  run(setup, oranges_of(:fancy, sizes))
+}
+
+test "part cartons are combined by outlet, and then as their fruit landed" {
+  outcome = taking_turns([1, 1, 1, 1], List.filled(8, 75))
+  expect outcome.packed() == "1: [1, 5, 2], 2: [6, 3, 7]" and outcome.juiced(:part_carton) == [4, 8]
+  expect outcome.tallies.map(tally => tally.taken) == [2, 2, 2, 2]
+}
+
+test "a combined carton isn't picked over, and the next may ship though it failed" {
+  outcome = taking_turns([1, 1, 1], [80, 75, 75, 75, 75, 75], cartons: 1)
+  expect outcome.juiced(:failed_inspection) == [1, 4, 2] and outcome.packed() == "2: [5, 3, 6]"
+  expect outcome.tallies.map(tally => tally.failed_cartons) == [1, 0, 0]
+}
+
+test "combining ships no more cartons than the order still wants" {
+  outcome = taking_turns([1, 1, 1], List.filled(6, 75), cartons: 1)
+  expect outcome.packed() == "1: [1, 4, 2]" and outcome.juiced(:part_carton) == [5, 3, 6]
+}
+
+test "nothing more ships for an order that was filled during the laps" {
+  outcome = taking_turns([1, 1, 1], List.filled(7, 75), cartons: 1)
+  expect outcome.packed() == "1: [1, 4, 7]" and outcome.juiced(:part_carton) == [2, 5, 3, 6]
+}
+
+test "a combined carton fails inspection even if its order is filled" {
+  outcome = taking_turns([1, 1, 1], [75, 80, 75, 75, 75, 75, 75], cartons: 1)
+  expect outcome.packed() == "1: [1, 4, 7]" and outcome.juiced(:failed_inspection) == [2, 5, 3]
+  expect outcome.juiced(:part_carton) == [6] and outcome.tallies[1].failed_cartons == 1
+}
+
+test "part cartons that make no carton go to juice by outlet, whatever their orders" {
+  outcome = taking_turns([2, 1, 2, 1], List.filled(4, 75))
+  expect outcome.cartons.is_empty() and outcome.juiced(:part_carton) == [1, 2, 3, 4]
+}
+
 test "stored fruit keeps for its shelf life and no longer" {
   setup = setup_of([pack(2, 1)], Equipment { ..quick, shelf_days: 2 })
   expect run(Setup { ..setup, day: 3 }, fancy(3)).cartons.size == 1

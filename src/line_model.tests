@@ -54,11 +54,31 @@ fn run_model(setup: Setup, oranges: [Orange]) -> Outcome {
     for edit station in model.stations { station.work() }
   }
 
+  var combined = List<Orange>()
+  for order in 1..=setup.demands.size { combined += model.combine(order) }
   for orange in model.stations.flat_map(station => station.carton) {
-    model.juice(orange, :part_carton)
+    if not combined.has(orange) { model.juice(orange, :part_carton) }
   }
 
   model.outcome
+}
+
+// Returns the oranges that shipped or failed inspection.
+fn Model.combine(edit self, order: Int) -> List<Orange> {
+  wanted = @setup.demands[order - 1].carton
+  var row = @stations.filter(station => station.order == order).flat_map(station => station.carton)
+  var combined = List<Orange>()
+  while row.size >= wanted.count {
+    oranges = List.filled_by(wanted.count, _ => row.remove(0))
+    at = @stations.find_where(station => station.carton.has(oranges[0]))
+      else panic("it came from a part carton")
+    if @wants_more(@stations[at]) or is_off_size(oranges, wanted) {
+      combined += oranges
+      @inspect(at, order, oranges)
+    }
+  }
+
+  combined
 }
 
 fn Station.work(edit self) {
@@ -120,8 +140,15 @@ fn Model.accept(edit self, at: Int, orange: Orange) {
   if @stations[at].carton.size < wanted.count { return }
 
   oranges = replace(edit @stations[at].carton, [])
-  if oranges.count(item => item.mm < wanted.min_mm or item.mm > wanted.max_mm)
-      > wanted.max_off_size {
+  @inspect(at, order, oranges)
+}
+
+fn is_off_size(oranges: [Orange], wanted: CartonSpec) -> Bool {
+  oranges.count(item => item.mm < wanted.min_mm or item.mm > wanted.max_mm) > wanted.max_off_size
+}
+
+fn Model.inspect(edit self, at: Int, order: Int, oranges: [Orange]) {
+  if is_off_size(oranges, @setup.demands[order - 1].carton) {
     @outcome.tallies[at].failed_cartons += 1
     for item in oranges { @juice(item, :failed_inspection) }
   } else {
@@ -165,15 +192,33 @@ fn random_setup(edit rng: random.Rng) -> Setup {
   Setup { day: 3, equipment, plan, demands }
 }
 
+fn random_oranges(edit rng: random.Rng) -> List<Orange> {
+  List.filled_by(rng.below(120), number => {
+    (day, mm) = (u8(rng.between(1, 3)), u8(rng.between(70, 75)))
+    Orange { day, number: u16(number), mm, grade: Grade.all[rng.below(3)] }
+  })
+}
+
 test "the line puts each orange where the model does" {
   for seed in 0..2_000 {
-    var rng = random.new(seed), oranges = List<Orange>()
-    setup = random_setup(edit rng)
-    for number in 0..rng.below(120) {
-      (day, mm) = (u8(rng.between(1, 3)), u8(rng.between(70, 75)))
-      oranges.push(Orange { day, number: u16(number), mm, grade: Grade.all[rng.below(3)] })
+    var rng = random.new(seed)
+    (setup, oranges) = (random_setup(edit rng), random_oranges(edit rng))
+    expect line.run(setup, oranges) == run_model(setup, oranges)
+  }
+}
+
+test "the line combines part cartons as the model does, when many outlets share an order" {
+  for seed in 0..2_000 {
+    var rng = random.new(seed), setup = random_setup(edit rng)
+    bands = setup.plan.boundaries_mm.size + 1
+    for _ in 0..12 {
+      setup.plan.outlets.push(pack(rng.between(1, bands), rng.between(1, 3)))
     }
 
+    setup.equipment.outlets = 24
+    setup.equipment.packers = 200
+
+    oranges = random_oranges(edit rng)
     expect line.run(setup, oranges) == run_model(setup, oranges)
   }
 }

@@ -113,25 +113,23 @@ spec fn Floor.after_drop(self, setup: Setup, at: Size, orange: Orange) -> Floor 
   if at >= @backlogs.size or at >= @open_cartons.size { return self }
 
   oranges = @open_cartons[at] + [orange]
+  is_full = oranges.size == demand.carton.count
   floor = Floor {
     ..self,
     backlogs: @backlogs.with_item_at(at, @backlogs[at] + setup.equipment.packing_ticks),
-    open_cartons: @open_cartons.with_item_at(at, oranges),
+    open_cartons: @open_cartons.with_item_at(at, if is_full { [] } else { oranges }),
   }
 
-  if oranges.size != demand.carton.count { return floor }
-  floor.after_closing(at, Carton { order: packing.order, outlet: at + 1, oranges }, demand.carton)
+  if not is_full { return floor }
+  floor.after_closing(Carton { order: packing.order, outlet: at + 1, oranges }, demand.carton)
 }
 
 // A carton ships if its buyer would take it, and otherwise all of it goes to juice.
-spec fn Floor.after_closing(self, at: Size, carton: Carton, wanted: CartonSpec) -> Floor {
-  require at < @open_cartons.size
-
-  open_cartons = @open_cartons.with_item_at(at, [])
+spec fn Floor.after_closing(self, carton: Carton, wanted: CartonSpec) -> Floor {
   if carton.meets(wanted) {
-    Floor { ..self, open_cartons, cartons: @cartons + [carton] }
+    Floor { ..self, cartons: @cartons + [carton] }
   } else {
-    Floor { ..self, open_cartons, juice: @juice + juiced_as(carton.oranges, :failed_inspection) }
+    Floor { ..self, juice: @juice + juiced_as(carton.oranges, :failed_inspection) }
   }
 }
 
