@@ -1,7 +1,9 @@
 import ./fixtures { pack, river_block, store_at }
 import ./fruit { CropSize, Day, MeanSize, Millimetres, Orchard }
+import ./losses { Loss }
 import ./market { Buyer, CartonSpec, OrderSize, Price }
 import ./plan { Equipment, Plan }
+import ./report { Report }
 import ./season { Picking }
 
 const idle = Plan { boundaries_mm: [], outlets: [] }
@@ -224,7 +226,14 @@ test "the demo season is debriefed after README.md's plan and four idle days" {
     ],
   }
 
-  debrief = debrief_after(demo_season(), [first, idle, idle, idle, idle])
+  season = demo_season()
+  var game = Game(season)
+  day_one = Report(season, 1, game.play(season, 1, first))
+  expect day_one.orders[1].shipped_today == 3 and day_one.earned == 215.10
+  expect day_one.losses.first_where(loss => loss.cause is :part_carton)
+    is some(Loss { lost: 89, surplus: 5, .. })
+
+  debrief = debrief_after(season, [first, idle, idle, idle, idle])
   expect debrief.earnings == 430.66 and debrief.forgone == 1_404
   expect debrief.oranges
     == SeasonTotals { picked: 12_500, packed: 867, cull: 1_580, lost: 3_813, surplus: 6_240 }

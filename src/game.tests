@@ -1,4 +1,8 @@
 import ./fixtures { even_season, pack, plan_of, store_at }
+import ./line { Juiced, OutletTally }
+import ./plan { Equipment }
+import ./report { Report }
+import ./season { Picking }
 
 test "an order is filled over two days, and its bonus is paid once" {
   var game = Game(even_season)
@@ -32,6 +36,37 @@ test "storing an orange again doesn't make it fresh" {
   for day in 1..=3 { _ = game.play(season, day, plan_of([store_at(2, :fancy)])) }
 
   expect game.storage.size == 110 and game.storage.all(orange => orange.day >= 2)
+}
+
+test "a shift from before part cartons were combined keeps its result, and the next combines" {
+  var season = Season {
+    ..even_season,
+    equipment: Equipment { table_size: 1, packing_ticks: 2 },
+    days: List.filled(2, Picking { ..even_season.days[0], oranges: 16 }),
+  }
+
+  season.orders = [Order { ..season.orders[0], cartons: 5, bonus: 0 }]
+  season.orders[0].buyer.carton_price = 10
+  turns = plan_of([pack(2, 1), pack(2, 1)])
+
+  // This is the game and its first shift, as they were saved then.
+  var game = Game { days_played: 1, shipped: [0], earnings: 0.32 }
+  juice = season.crop(1)
+    .sorted_by(orange => orange.number % 2 == 0)
+    .map(orange => Juiced { orange, reason: :part_carton })
+  tallies = [OutletTally { taken: 8, turned_away: 8 }, OutletTally { taken: 8 }]
+  saved = Shift {
+    plan: turns,
+    from_storage: 0,
+    outcome: Outcome { juice, tallies },
+    shipped: [0],
+    earnings: Earnings { cartons: 0, bonuses: 0, juice: 0.32 },
+  }
+
+  first = Report(season, 1, saved)
+  expect first.earned == 0.32
+  expect first.losses.map(loss => (loss.cause, loss.lost)) == [(:part_carton, 16)]
+  expect game.play(season, 2, turns).outcome.cartons.size == 1 and game.earnings == 10.44
 }
 
 test "days are played once each, in order" {

@@ -362,17 +362,22 @@ test "a manager can look at a shift but not play one, and another player can do 
 
 const idle = `{"boundaries_mm":[],"outlets":[]}`
 
-// Two days each have 100 fancy oranges of 75 mm. One order wants 50 of them.
-fn add_even_season(manager: TestClient) -> Text {
+// Each day has that many fancy oranges of 75 mm. One order wants 50 of them.
+fn even_season_body(manager: TestClient, days: [Int]) -> Text {
   orchard = `{"name":"Even","mean_mm":75,"spread_mm":0,"fancy_percent":100,"choice_percent":0}`
   buyer = `{"name":"Grocer","carton_price":10,`
     + `"carton":{"grade":"fancy","count":10,"min_mm":60,"max_mm":90}}`
-  body = `{"name":"Even","orders":[{"buyer":"BUYER","cartons":5,"bonus":20}],`
-    + `"days":[{"orchard":"ORCHARD","oranges":100},{"orchard":"ORCHARD","oranges":100}]}`
   orchard_id = manager.post("/orchards", orchard).text_at("id")
   buyer_id = manager.post("/buyers", buyer).text_at("id")
-  manager.post("/seasons", body.replace("ORCHARD", orchard_id).replace("BUYER", buyer_id))
-    .text_at("id")
+  pickings =
+    days.map(oranges => json.object().put("orchard", orchard_id).put("oranges", oranges).finish())
+  `{"name":"Even","orders":[{"buyer":"BUYER","cartons":5,"bonus":20}],"days":[DAYS]}`
+    .replace("BUYER", buyer_id)
+    .replace("DAYS", pickings.join(","))
+}
+
+fn add_even_season(manager: TestClient) -> Text {
+  manager.post("/seasons", even_season_body(manager, days: [100, 100])).text_at("id")
 }
 
 test "a debrief is for the player and the managers, from the last day until the game is deleted" {
@@ -410,6 +415,38 @@ test "a debrief is for the player and the managers, from the last day until the 
     expect bob.get(path).status() == 404 and anonymous().get(path).status() == 401
     expect ann.get(game).body == view
     expect ann.delete(game).status() == 204 and ann.get(path).status() == 404
+  })
+}
+
+// One day has 36 oranges, which two outlets would take in turn. The order wants 30 of them.
+fn add_season_of_turns(manager: TestClient) -> Text {
+  body = even_season_body(manager, days: [36])
+    .replace(`"cartons":5`, `"cartons":3`)
+    .replace(`"name":"Even"`, `"name":"Turns","equipment":{"table_size":1,"packing_ticks":2}`)
+  manager.post("/seasons", body).text_at("id")
+}
+
+const two_outlets = `{"boundaries_mm":[],"outlets":[`
+  + `{"job":"pack","band":1,"order":1,"packers":1},{"job":"pack","band":1,"order":1,"packers":1}]}`
+
+test "a combined carton fills an order, earns its bonus and counts in the debrief" {
+  with_server(() => {
+    ann = sign_up("ann")
+    game = start_game(ann, add_season_of_turns(log_in("meg")))
+    report = ann.post("{game}/shifts/1", two_outlets)
+    expect report.text_at("orders.0.status") == "filled" and report.json_at("earned") == "50.12"
+    expect report.text_at("losses.0.cause") == "part_carton"
+    expect report.json_at("juice") == `{"cull":0,"surplus":6,"lost":0}`
+
+    oranges = ann.get("{game}/shifts/1/oranges")
+    expect oranges.int_at("cartons.size") == 3
+    expect List.filled_by(3, at => oranges.int_at("cartons.{at}.outlet")) == [1, 2, 1]
+    expect List.filled_by(10, at => oranges.int_at("cartons.2.oranges.{at}.number"))
+      == [21, 23, 25, 27, 29, 31, 33, 35, 22, 24]
+
+    debrief = ann.get("{game}/debrief")
+    expect debrief.int_at("oranges.packed") == 30 and debrief.json_at("forgone") == "0.00"
+    expect debrief.json_at("missed") == "[]"
   })
 }
 
