@@ -61,6 +61,7 @@ test "two outlets' part cartons make one, which belongs to the first" {
   expect played.losses() == [(:part_carton, 6, 0)] and played.report.earned == 10.12
   expect played.report.outlets.map(outlet => outlet.cartons) == [1, 0]
   expect played.shift.outcome.tallies.map(tally => tally.taken) == [8, 8]
+  expect played.report.losses[0].advice.contains("An order's part cartons are combined")
 }
 
 test "part cartons ship if they hold just a carton's worth, and not with one orange less" {

@@ -118,6 +118,7 @@ test "an order can miss fruit that wasn't stored and fruit in a part carton" {
   expect debrief.earnings == 22.10
   expect debrief.oranges is SeasonTotals { packed: 20, lost: 40, surplus: 65, .. }
   expect debrief.loss_figures() == [(:not_stored, 35), (:part_carton, 5)]
+  expect debrief.losses[1].advice.contains("enough fruit to finish its last carton")
   order = debrief.missed[0]
   expect order.short == 4 and order.forgone == 60 and order.within_reach == 60
   expect order.fruit_figures() == [(1, :not_stored, 100), (2, :part_carton, 5)]
