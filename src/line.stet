@@ -1,5 +1,5 @@
 // The sorting line: runs one shift's oranges past the outlets, and says where each one ended up.
-part line_combining, line_harms, line_rules
+part line_combining, line_harms, line_rules, proofs/combining
 
 import ./fruit { Day, Orange }
 import ./market { CartonSpec, Demand }
@@ -310,6 +310,8 @@ fn Line.close_carton(edit self, setup: Setup, take carton: Carton) {
   // A carton that the buyer would take is never thrown away.
   claim @floor()
     == (old self).floor().after_closing(old carton, setup.demands[(old carton).order - 1].carton)
+
+  claim @outcome.has_same_traffic(old @outcome)
 
   if setup.demands[carton.order - 1].carton.accepts(carton.oranges) {
     @shipped[carton.order - 1] += 1

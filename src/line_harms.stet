@@ -1,5 +1,6 @@
 // What must never happen in a shift. A mistake in line_rules.stet could be in the line as well, so
-// these are worded from the outcome alone, and proved of the rules.
+// these are worded without them, and proved of the rules. Those about combining compare the outcome
+// with how things stood after the last lap.
 part of line
 
 pub proof fn shift_does_no_harm(setup: Setup, oranges: [Orange], outcome: Outcome) {
@@ -10,12 +11,28 @@ pub proof fn shift_does_no_harm(setup: Setup, oranges: [Orange], outcome: Outcom
   claim every orange in outcome.stored { setup.is_sound(orange) and setup.stores(orange) }
 
   // No buyer gets cull or spoiled fruit, or fruit that the player meant for another.
-  claim every carton in outcome.cartons { setup.is_as_planned(carton) }
+  claim every carton in outcome.cartons { setup.is_for_its_order(carton) }
+
+  // Combining changes nothing that was stored or shipped during the laps, and each of those cartons
+  // has only its own outlet's fruit.
+  lapped = after_laps(setup, oranges, setup.equipment.max_laps).floor
+  claim outcome.stored == lapped.stored
+  claim outcome.cartons.first_items(lapped.cartons.size) == lapped.cartons
+  claim every carton in lapped.cartons { setup.is_as_planned(carton) }
+
+  // A combined carton holds only fruit that was packed for its own order in this shift.
+  claim every at, carton in outcome.cartons {
+    at < lapped.cartons.size or lapped.has_fruit_for(setup, carton)
+  }
 
   // Nothing goes to juice on a false excuse, or for want of room while the storage had some for it.
   claim every juiced in outcome.juice { setup.bears_out(juiced, outcome.cartons, outcome.stored) }
 
   laps_do_no_harm(setup, oranges, setup.equipment.max_laps)
+  before = after_last_lap(setup, oranges)
+  prove before.is_unharmed(setup)
+  combining_does_no_harm(before, setup, setup.demands.size)
+  combined_floor_is_sound(before, before.after_combining(setup, setup.demands.size), setup)
 }
 
 spec fn Setup.is_sound(self, orange: Orange) -> Bool {
@@ -32,6 +49,27 @@ spec fn Setup.is_as_planned(self, carton: Carton) -> Bool {
     and every orange in carton.oranges {
       @is_sound(orange) and @is_set_for(carton.outlet - 1, orange)
     }
+}
+
+spec fn Setup.is_for_its_order(self, carton: Carton) -> Bool {
+  @packs_for(carton.outlet - 1, carton.order) and every orange in carton.oranges {
+    @is_sound(orange) and any at in 0..@plan.outlets.size {
+      @packs_for(at, carton.order) and @is_set_for(at, orange)
+    }
+  }
+}
+
+// Each of the carton's oranges is in a part carton for its order, and the first is in its outlet's.
+spec fn Floor.has_fruit_for(self, setup: Setup, carton: Carton) -> Bool {
+  carton.oranges.first() is some(first)
+    and @is_packing(setup, carton.outlet - 1, carton.order, first)
+    and every orange in carton.oranges {
+      any at in 0..@open_cartons.size { @is_packing(setup, at, carton.order, orange) }
+    }
+}
+
+spec fn Floor.is_packing(self, setup: Setup, at: Int, order: Int, orange: Orange) -> Bool {
+  setup.packs_for(at, order) and 0 <= at < @open_cartons.size and @open_cartons[at].has(orange)
 }
 
 // The reason agrees with the orange, the plan, and what has been shipped and stored.

@@ -4,9 +4,8 @@ part of line
 
 // The cartons, the storage and the juice bin hold just what the rules put there, in that order.
 pub spec fn Outcome.follows_rules(self, setup: Setup, oranges: [Orange]) -> Bool {
-  Lap { floor, overflow } = after_laps(setup, oranges, setup.equipment.max_laps)
-  leftovers = juiced_as(overflow, :overflow)
-    + floor.open_cartons.flat_map(carton => juiced_as(carton, :part_carton))
+  floor = after_last_lap(setup, oranges).after_combining(setup, setup.demands.size)
+  leftovers = floor.open_cartons.flat_map(carton => juiced_as(carton, :part_carton))
   @cartons == floor.cartons and @stored == floor.stored and @juice == floor.juice + leftovers
 }
 
@@ -32,6 +31,12 @@ spec fn after_laps(setup: Setup, oranges: [Orange], laps: Int) -> Lap {
 
   Lap { floor, overflow } = after_laps(setup, oranges, laps - 1)
   Floor { ..floor, backlogs }.after_belt(setup, overflow)
+}
+
+// What's still on the belt then goes to juice.
+spec fn after_last_lap(setup: Setup, oranges: [Orange]) -> Floor {
+  Lap { floor, overflow } = after_laps(setup, oranges, setup.equipment.max_laps)
+  Floor { ..floor, juice: floor.juice + juiced_as(overflow, :overflow) }
 }
 
 // One orange passes the outlets each tick.
@@ -131,6 +136,61 @@ spec fn Floor.after_closing(self, carton: Carton, wanted: CartonSpec) -> Floor {
   } else {
     Floor { ..self, juice: @juice + juiced_as(carton.oranges, :failed_inspection) }
   }
+}
+
+// The part cartons of the first `orders` orders are combined, one order at a time.
+spec fn Floor.after_combining(self, setup: Setup, orders: Int) -> Floor {
+  if not (1 <= orders <= setup.demands.size) { return self }
+  Row { floor, fruit } =
+    @after_combining(setup, orders - 1).after_lining_up(setup, orders, setup.plan.outlets.size)
+  floor.after_counting_off(setup, orders, fruit)
+}
+
+spec data Row { floor: Floor, fruit: List<Loose> }
+
+// Of the first `outlets` outlets, each that packs for the order adds its part carton to the row.
+spec fn Floor.after_lining_up(self, setup: Setup, order: Int, outlets: Int) -> Row {
+  if not (1 <= outlets <= setup.plan.outlets.size) { return Row { floor: self, fruit: [] } }
+  at = outlets - 1
+  Row { floor, fruit } = @after_lining_up(setup, order, at)
+  if not setup.packs_for(at, order) or at >= floor.open_cartons.size { return Row { floor, fruit } }
+  Row {
+    floor: Floor { ..floor, open_cartons: floor.open_cartons.with_item_at(at, []) },
+    fruit: fruit + floor.open_cartons[at].map(orange => Loose { at, orange }),
+  }
+}
+
+spec fn Setup.packs_for(self, at: Int, order: Int) -> Bool {
+  @plan.outlets.get(at) is some(:pack(packing)) and packing.order == order
+}
+
+// The row is counted off from the front, a carton's worth at a time.
+spec fn Floor.after_counting_off(self, setup: Setup, order: Int, row: [Loose]) -> Floor {
+  decreases row.size
+
+  demand = setup.demands.get(order - 1) else return self
+  count = demand.carton.count
+  if row.size < count { return @after_putting_back(row) }
+  @after_offering(order, demand, row[..count]).after_counting_off(setup, order, row[count..])
+}
+
+// A combined carton belongs to its first orange's outlet, and is closed like any other. But a good
+// one can't ship once its order is filled.
+spec fn Floor.after_offering(self, order: Int, demand: Demand, group: [Loose]) -> Floor {
+  require 1 <= group.size <= demand.carton.count
+
+  carton = Carton { order, outlet: group[0].at + 1, oranges: group.map(loose => loose.orange) }
+  is_filled = @cartons.count(shipped => shipped.order == order) >= demand.cartons
+  if is_filled and carton.meets(demand.carton) { return @after_putting_back(group) }
+  @after_closing(carton, demand.carton)
+}
+
+// Each orange returns to the part carton that it came from.
+spec fn Floor.after_putting_back(self, fruit: [Loose]) -> Floor {
+  Loose { at, orange } = fruit.last() else return self
+  floor = @after_putting_back(fruit[..fruit.size - 1])
+  carton = floor.open_cartons.get(at) else return floor
+  Floor { ..floor, open_cartons: floor.open_cartons.with_item_at(at, carton + [orange]) }
 }
 
 spec fn juiced_as(oranges: [Orange], reason: JuiceReason) -> [Juiced] {
