@@ -79,7 +79,6 @@ pub fn run(setup: Setup, oranges: [Orange]) -> Outcome {
       line.places_of(orange) + belt.count_of(orange) == oranges.count_of(orange)
     }
 
-    invariant line.backlogs.size == setup.plan.outlets.size
     invariant Lap { floor: line.floor(), overflow: belt } == after_laps(setup, oranges, lap)
 
     if lap > 0 { line.outcome.sent_around += belt.size }

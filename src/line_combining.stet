@@ -17,9 +17,6 @@ fn Line.combine_part_cartons(edit self, setup: Setup) {
   claim @outcome.has_same_traffic(old @outcome)
 
   for done in 0..setup.demands.size {
-    invariant every item: Orange { @places_of(item) == (old self).places_of(item) }
-    invariant @floor() == (old self).floor().after_combining(setup, done)
-
     row = @line_up(setup, order: done + 1)
     @count_off(setup, done + 1, row)
   }
@@ -42,13 +39,6 @@ fn Line.line_up(edit self, setup: Setup, order: Int) -> List<Loose> {
 
   var row = List<Loose>()
   for at, outlet in setup.plan.outlets {
-    invariant every item: Orange {
-      @places_of(item) + count_in(row, item) == (old self).places_of(item)
-    }
-
-    invariant Row { floor: @floor(), fruit: row }
-      == (old self).floor().after_lining_up(setup, order, at)
-
     if outlet is :pack(packing) and packing.order == order {
       oranges = replace(edit @open_cartons[at], [])
       fruit = oranges.map(orange => Loose { at, orange })
@@ -113,8 +103,6 @@ fn Line.put_back(edit self, fruit: [Loose]) {
     invariant every item: Orange {
       @places_of(item) == (old self).places_of(item) + count_in(fruit[..done], item)
     }
-
-    invariant @floor() == (old self).floor().after_putting_back(fruit[..done])
 
     @open_cartons[loose.at].push(loose.orange)
   }

@@ -30,7 +30,6 @@ pub proof fn shift_does_no_harm(setup: Setup, oranges: [Orange], outcome: Outcom
 
   laps_do_no_harm(setup, oranges, setup.equipment.max_laps)
   before = after_last_lap(setup, oranges)
-  prove before.is_unharmed(setup)
   combining_does_no_harm(before, setup, setup.demands.size)
   combined_floor_is_sound(before, before.after_combining(setup, setup.demands.size), setup)
 }

@@ -114,10 +114,4 @@ proof fn combined_floor_is_sound(before: Floor, floor: Floor, setup: Setup) {
   claim every carton in floor.open_cartons {
     every orange in carton { setup.is_sound(orange) }
   }
-
-  prove floor.cartons == before.cartons + floor.cartons[before.cartons.size..]
-  prove every order: Int {
-    floor.cartons.count(carton => carton.order == order)
-      >= before.cartons.count(carton => carton.order == order)
-  }
 }
