@@ -50,17 +50,17 @@ fn sign_in(route: Url, name: Str) -> web.Client {
 }
 
 // Has as much of everything as is allowed. Every orange is the same, so that all of them compete
-// for every outlet, and each one fills a carton.
-fn add_largest_season(api: web.Client, packing_ticks: Int) -> Text {
+// for every outlet. `count` of them fill a carton.
+fn add_largest_season(api: web.Client, packing_ticks: Int, count: Int = 1) -> Text {
   orchard = api.post_json<Saved>(
     "/orchards",
     `{"name":"Even","mean_mm":76,"spread_mm":0,"fancy_percent":100,"choice_percent":0}`,
   )
 
-  buyer = api.post_json<Saved>(
-    "/buyers",
-    `{"name":"Gifts","carton_price":1000000,"carton":{"grade":"fancy","count":1,"min_mm":1,"max_mm":255}}`,
-  )
+  carton =
+    json.object().put("grade", "fancy").put("count", count).put("min_mm", 1).put("max_mm", 255)
+  terms = json.object().put("name", "Gifts").put("carton_price", 1_000_000).object("carton", carton)
+  buyer = api.post_json<Saved>("/buyers", terms.finish())
 
   equipment = json.object()
     .put("outlets", 24)
@@ -139,6 +139,22 @@ fn play_through(api: web.Client, game: Str) -> Duration {
   slowest
 }
 
+// All 24 outlets take turns for one order, and none fills its carton of 500. So every orange ships
+// in a combined carton.
+fn check_combining(api: web.Client) {
+  game = start_game(api, add_largest_season(api, packing_ticks: 24, count: 500))
+  outlets = List.filled(24, Outlet { job: "pack", band: 1, order: 100, packers: 1 })
+  plan = json.encode(Plan { boundaries_mm: [], outlets })
+  started = Clock.monotonic()
+  for day in 1..=30 {
+    totals = api.post_json<Report>("/games/{game}/shifts/{day}", plan).oranges
+    if totals.packed != 10_000 { panic("the part cartons weren't all combined") }
+  }
+
+  Console.print("Thirty shifts of combined cartons took {Clock.monotonic() - started}.")
+  if check_debrief(api, game) != 0 { panic("the debrief lost fruit that was packed") }
+}
+
 fn last_oranges(api: web.Client, game: Str) -> Text {
   api.get_json<json.RawJson>("/games/{game}/shifts/30/oranges").text()
 }
@@ -194,6 +210,8 @@ fn main() {
   }
 
   if check_debrief(api, idled) != 191_284 { panic("the debrief's lost fruit is wrong") }
+
+  check_combining(api)
 
   // One player saves more than the server's memory could hold. Others can still join and play, and
   // it's all deleted when one player is removed and the other leaves.
