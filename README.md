@@ -41,7 +41,8 @@ This needs curl and jq. [demo/season.sh](demo/season.sh) sets up a five-day seas
 - **Outlets.** An outlet matches one band and one grade: its order's if it packs, or the one you name if it stores. Grades are `fancy`, `choice` and `cull`, and cull always goes to juice. An orange drops at the first matching outlet that has room.
 - **Packers.** One orange passes each tick, and a packer takes `packing_ticks` over each. An outlet has no room while its table is full, or once its order or the storage is filled. Storing needs no packers.
 - **Overflow.** Fruit that found only full tables goes around again after the rest, and packers clear their tables between laps. After `max_laps` it goes to juice.
-- **Cartons.** A full carton ships, unless more than `max_off_size` of its oranges are outside the buyer's size range. A wide band catches more fruit, but risks whole cartons. Failed and part-filled cartons go to juice.
+- **Cartons.** A full carton ships, unless more than `max_off_size` of its oranges are outside the buyer's size range. A wide band catches more fruit, but risks whole cartons. Failed cartons go to juice.
+- **Part cartons.** After the last lap, each order's part cartons are combined, which needs no packers. Their oranges are lined up by outlet and then as they landed, counted off from the front, and inspected as usual. A combined carton belongs to its first orange's outlet, and is listed after the others, by order. The oranges left at the end go to juice as `part_carton`. So does a good carton whose order is already filled, since a buyer never gets more than they ordered.
 - **Storage.** Stored fruit runs first the next day, and may be stored again. It spoils after `shelf_days` nights.
 - **Score.** You earn each carton's price, an order's bonus when you fill it, and a little for each orange that's juiced.
 
@@ -100,8 +101,9 @@ A season may also set `seed` (random), `sample_size` (30), `juice_price` (0.02 a
 These are about calls that don't panic, and they stop before the JSON.
 
 - **Oranges.** Every orange that was picked that day or came out of storage ends up in exactly one carton, in storage or in the juice bin.
-- **Cartons.** A carton ships only with its buyer's exact count and grade, and within their allowance for size. A full one that meets those terms does ship. An order never gets more cartons than it asked for, or any outside its days.
-- **Outlets.** On every lap, each orange that isn't cull or spoiled goes to the first matching outlet that has room. A day's cartons, storage, juice and reasons for juice are exactly those that the [rules of the line](src/line_rules.stet) give, including the packers' pace.
+- **Cartons.** A carton ships only with its buyer's exact count and grade, and within their allowance for size. A full one that meets those terms does ship, unless it's a combined one whose order is already filled. An order never gets more cartons than it asked for, or any outside its days.
+- **Outlets.** On every lap, each orange that isn't cull or spoiled goes to the first matching outlet that has room. A day's cartons, storage, juice and reasons for juice are exactly those that the [rules of the line](src/line_rules.stet) give, including the packers' pace and how part cartons are combined.
+- **Combining.** It changes nothing that was stored or shipped during the laps, nor any outlet's `taken` or `turned_away`. A combined carton holds only fruit that was in its own order's part cartons after that shift's last lap.
 - **No harm.** Those rules never overfill the storage, pack or store cull or spoiled fruit, or juice an orange for want of room while an outlet could have stored it.
 - **Plans.** A plan is accepted if, and only if, it's for the season's next day, its boundaries rise, it fits the outlets and the crew, and it names only bands that exist and orders that are open. Each orange is then in exactly one band. A refused plan leaves the game as it was, and one that's refused for its day gets the true reason.
 - **Earnings.** A shift earns each carton's price, the bonus of each order that it filled, and the price of its juice. Nothing is paid for twice, and earnings never fall. A report shows its shift's plan and earnings.
