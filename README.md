@@ -46,7 +46,7 @@ This needs curl and jq. [demo/season.sh](demo/season.sh) sets up a five-day seas
 - **Storage.** Stored fruit runs first the next day, and may be stored again. It spoils after `shelf_days` nights.
 - **Score.** You earn each carton's price, an order's bonus when you fill it, and a little for each orange that's juiced.
 
-A report splits the juice into `cull`, `lost` and `surplus`. `lost` is the most good oranges in the juice that the day's short orders could have used between them. An orange serves at most one order, whose grade and size range it has to fit, and an order uses no more than it ended the shift short of. The other good oranges are `surplus`.
+A report splits the juice into `cull`, `lost` and `surplus`. `lost` is the most good oranges in the juice that the day's short orders could have used between them. An orange serves at most one order, whose grade and size range it has to fit, and an order uses no more than it ended the shift short of. An orange's age is ignored, so spoiled fruit can count as lost to an order that opened too late for it. The other good oranges are `surplus`.
 
 `losses` gives the causes with advice, costliest first, and `outlets` and `bands` show where to look. Fruit that came closest to shipping is counted first: `failed_inspection`, `part_carton`, `overflow`, `spoiled`, `outlet_closed`, then `no_outlet`. A cause's `lost` is what its fruit adds to the most that the orders could have used of the causes before it.
 
@@ -64,7 +64,7 @@ A *leftover* is a fancy or choice orange that was juiced on any day, or is in st
 - `oranges` splits all that was `picked` into `packed`, `cull`, `lost` and `surplus`. `lost` is the most leftovers that the missed orders could have used between them, in whole cartons or not. Each serves at most one order, and an order uses no more than it ended the season short of.
 - `losses` gives each cause that lost something, with advice, largest first. Causes rank as in a report, then `left_in_storage` and `not_stored`. A cause's `lost` is what it adds to the most that the orders could have used under the causes before it.
 - `missed` has each missed order, the cartons that it was `short`, and its `forgone`. Its `fruit` counts all the leftovers that could have served it, even those that another order could have used, by the day they were juiced and their cause. Those left in storage have the last day.
-- `within_reach` is what that order alone could have paid for its `fruit`: whole cartons up to `short`, and the bonus if that fills it. If it's less than `forgone`, the leftovers couldn't have filled the order, because the harvest was short or other orders got the fruit.
+- `within_reach` is what that order alone could have paid for its `fruit`: whole cartons up to `short`, and the bonus if that fills it. If it's less than `forgone`, too few leftovers were in the buyer's size range, because the harvest was short or other orders got the fruit. The buyer's allowance for off-size fruit might still have let you fill the order.
 
 The largest seasons take about half a second each, and longer when several are asked for at once.
 
@@ -96,24 +96,22 @@ A season may also set `seed` (random), `sample_size` (30), `juice_price` (0.02 a
 
 ## How it's checked
 
+The proofs cover the answers that the game works out. That it always reaches one without crashing is only tested, and so are reading requests and writing replies. Games that an older release saved haven't been checked against these rules, and their earlier shifts may not have combined part cartons.
+
 ### Proved of a shift
 
-These are about calls that don't panic, and they stop before the JSON.
-
 - **Oranges.** Every orange that was picked that day or came out of storage ends up in exactly one carton, in storage or in the juice bin.
-- **Cartons.** A carton ships only with its buyer's exact count and grade, and within their allowance for size. A full one that meets those terms does ship, unless it's a combined one whose order is already filled. An order never gets more cartons than it asked for, or any outside its days.
+- **Cartons.** A carton ships only with its buyer's exact count and grade, and within their allowance for size. Every full carton that meets those terms ships, except a combined carton whose order is already filled. An order never gets more cartons than it asked for, or any outside its days.
 - **Outlets.** On every lap, each orange that isn't cull or spoiled goes to the first matching outlet that has room. A day's cartons, storage, juice and reasons for juice are exactly those that the [rules of the line](src/line_rules.stet) give, including the packers' pace and how part cartons are combined.
 - **Combining.** It changes nothing that was stored or shipped during the laps, nor any outlet's `taken` or `turned_away`. A combined carton holds only fruit that was in its own order's part cartons after that shift's last lap.
-- **No harm.** Those rules never overfill the storage, pack or store cull or spoiled fruit, or juice an orange for want of room while an outlet could have stored it.
-- **Plans.** A plan is accepted if, and only if, it's for the season's next day, its boundaries rise, it fits the outlets and the crew, and it names only bands that exist and orders that are open. Each orange is then in exactly one band. A refused plan leaves the game as it was, and one that's refused for its day gets the true reason.
+- **No harm.** The storage is never overfilled. Cull and spoiled fruit are never packed or stored. No orange is juiced for want of room while an outlet could have stored it.
+- **Plans.** A plan is accepted if, and only if, it's for the season's next day, its boundaries rise, it fits the outlets and the crew, and it names only bands that exist and orders that are open. Each orange is then in exactly one band. A refused plan leaves the game as it was. If it's for the wrong day, the player is told which day is next, or that the season is over.
 - **Earnings.** A shift earns each carton's price, the bonus of each order that it filled, and the price of its juice. Nothing is paid for twice, and earnings never fall. A report shows its shift's plan and earnings.
-- **Losses.** Cause by cause, `lost` is as described above: some sharing of the fruit among the orders reaches it, and none beats it. So the way that orders are listed changes no cause's `lost` or `surplus`. `cull`, `lost` and `surplus` add up to the juice.
+- **Losses.** `lost` is exactly the most juiced fruit that the day's short orders could have shared, going by grade and size, and it's split among the causes as described above. Listing the orders differently changes no cause's `lost` or `surplus`. `cull`, `lost` and `surplus` add up to the juice.
 
 ### Proved of a debrief
 
-These are about calls that return, and they stop before the JSON. They take it that the debrief is given each of the game's shifts in order. That the route does so is only tested.
-
-- **Losses.** Cause by cause, `lost` is as described above: some sharing of the leftovers among the missed orders reaches it, and none beats it. So the way that orders are listed doesn't change it.
+- **Losses.** `lost` is exactly the most leftovers that the missed orders could have shared, and it's split among the causes as described above. Listing the orders differently doesn't change it.
 - **Oranges.** `packed`, `cull`, `lost` and `surplus` add up to all that was picked, and the last two add up to the leftovers.
 - **Pay.** What the cartons and bonuses earned, plus `forgone`, is what filling every order would have paid. `earned_from` adds up to `earnings`.
 
@@ -122,18 +120,19 @@ These are about calls that return, and they stop before the JSON. They take it t
 These trust the library's sign-in and store.
 
 - An account is removed only by its owner or a manager, and a manager's only by its owner.
-- A manager's account is removed only while there's another manager, and none is ever demoted or shut out.
+- A manager's account is removed only while there's another manager, and no route demotes or disables it.
 - Only a manager changes orchards, buyers and seasons. A season or a played shift is never edited. A game starts in a season that exists, and stays in it.
-- A game starts afresh, and moves on only by a shift that's played as above, with its own season. That shift is saved with it.
-- No change removes more than one game.
-- A game has one saved shift for each day played, and only its player changes either. Deleting a removed player's games counts as that player's change. A game's earnings and shipped cartons are the sums of its shifts', and its storage is what the last one stored. These hold on a new server, and each change keeps them true. Games that an older release saved haven't been audited.
-- A route can open a saved game or shift only for its player or a manager. That doesn't cover the indexes of each game's player, season and earnings, whose privacy is only tested.
+- A new game has no earnings, cartons or stored fruit. It changes only when its next shift is played by the rules above, and that shift is saved with it.
+- Games are deleted one at a time, even when their player is removed.
+- A game has one saved shift for each day played, and only its player changes either. A removed player's games are deleted in that player's name.
+- A game's earnings and shipped cartons are the sums of its shifts', and its storage is what the last one stored.
+- Only a game's player or a manager can read it or its shifts. Who played each game, in which season and for what earnings is also kept in indexes, and their privacy is only tested.
 
 ### Proved of the secrets
 
 A season's summary and view, and the reason that a plan or a day is refused, don't depend on the seed or on an orchard's figures. A game's view depends on them only through today's sample, and a shift and its report only through that day's fruit. A debrief depends on them only through the shifts that were played.
 
-That covers the functions in [src/secrecy.stet](src/secrecy.stet), and that routes add nothing to those is only tested. It says nothing of timing, or of what can be worked out from the fruit: a player with this code could try seeds until one gave their sample, so don't choose a small one.
+This is proved of the functions that build those replies, in [src/secrecy.stet](src/secrecy.stet). That the routes add nothing more is only tested. The proof says nothing of timing, or of what can be worked out from the fruit: a player with this code could try seeds until one gave their sample, so don't choose a small one.
 
 ### Checked at run time
 
@@ -146,7 +145,8 @@ Every change to the data is checked for who made it, that it edits no season or 
 - That all of a removed account's games are deleted, whoever removed it. Each step is proved to delete one of its games, unless none is left, and to change no other.
 - That no reply to a player depends on a season's secrets, or on another player's starting a game or playing a shift. Each test runs the server in two worlds, and compares the replies.
 - How fruit is grown, a report's figures for oranges, orders, outlets and bands, the standings, and the JSON. A plan that has been read and accepted is proved to be the one that's played and saved, but reading it is only tested.
-- A debrief's list of `missed` orders, the order of its `losses`, and that it waits for the last day. So is that it ends, and in under two seconds.
+- That the right saved shifts are fetched when you ask for a report, its oranges or a debrief.
+- A debrief's list of `missed` orders, the order of its `losses`, that it waits for the last day, and that it takes under two seconds when asked for alone.
 - Races, crashes and disk faults.
 
 The line, the losses, the debrief and the accounts are also tested against separate, plain models.
