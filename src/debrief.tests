@@ -1,57 +1,14 @@
-import ./fixtures { pack, river_block, store_at }
-import ./fruit { CropSize, Day, MeanSize, Millimetres, Orchard }
+import ./fixtures { pack, store_at }
+import ./fruit { MeanSize, Orchard }
 import ./losses { Loss }
-import ./market { Buyer, CartonSpec, OrderSize, Price }
 import ./plan { Equipment, Plan }
 import ./report { Report }
+import ./sample_games {
+  demo_season, idle, order_for, packing, picking, play_plans, season_of, storing,
+}
 import ./season { Picking }
 
-const idle = Plan { boundaries_mm: [], outlets: [] }
-const packing = Plan { ..idle, outlets: [pack(1, 1)] }
-const storing = Plan { ..idle, outlets: [store_at(1, :fancy)] }
-
-// The fruit is all fancy, and all of one size.
-fn picking(oranges: CropSize, mm: MeanSize) -> Picking {
-  orchard = Orchard {
-    name: "Even",
-    mean_mm: mm,
-    spread_mm: 0,
-    fancy_percent: 100,
-    choice_percent: 0,
-  }
-
-  Picking { orchard, oranges }
-}
-
-fn order_for(
-  cartons: OrderSize,
-  days: (Day, Day),
-  mm: (Millimetres, Millimetres) = (60, 90),
-  bonus: Price = 0,
-) -> Order {
-  carton = CartonSpec { grade: :fancy, count: 10, min_mm: mm.0, max_mm: mm.1 }
-  buyer = Buyer { name: "Grocer", carton, carton_price: 10 }
-  Order { buyer, cartons, first_day: days.0, last_day: days.1, bonus }
-}
-
-fn season_of(take days: List<Picking>, take orders: List<Order>) -> Season {
-  Season {
-    name: "Navels",
-    seed: 1,
-    equipment: Equipment { packing_ticks: 1 },
-    sample_size: 30,
-    juice_price: 0.02,
-    days,
-    orders,
-  }
-}
-
-// There's a plan for each day.
-fn debrief_after(season: Season, plans: [Plan]) -> Debrief {
-  var game = Game(season), ledger = Ledger {}
-  for at, plan in plans { ledger.add(u8(at + 1), game.play(season, at + 1, plan)) }
-  Debrief(season, game, ledger)
-}
+fn debrief_after(season: Season, plans: [Plan]) -> Debrief { play_plans(season, plans).debrief }
 
 fn Debrief.loss_figures(self) -> List<(Cause, Size)> {
   @losses.map(loss => (loss.cause, loss.lost))
@@ -169,51 +126,6 @@ test "fruit that two orders could have used is lost once, but shown for both" {
   for order in debrief.missed {
     expect order.within_reach == 30 and order.fruit_figures() == [(1, :no_outlet, 30)]
   }
-}
-
-// This is demo/season.sh's, with seed 1.
-fn demo_season() -> Season {
-  ridge = Orchard {
-    name: "Windy Ridge",
-    mean_mm: 68,
-    spread_mm: 8,
-    drift_mm: 5,
-    fancy_percent: 30,
-    choice_percent: 55,
-  }
-
-  grocer = Buyer {
-    name: "Corner Grocer",
-    carton: CartonSpec { grade: :fancy, count: 88, min_mm: 70, max_mm: 78, max_off_size: 9 },
-    carton_price: 24,
-  }
-
-  harbour = Buyer {
-    name: "Harbour Export",
-    carton: CartonSpec { grade: :fancy, count: 56, min_mm: 80, max_mm: 92, max_off_size: 8 },
-    carton_price: 32,
-  }
-
-  schools = Buyer {
-    name: "School Lunches",
-    carton: CartonSpec { grade: :choice, count: 113, min_mm: 60, max_mm: 76, max_off_size: 20 },
-    carton_price: 18,
-  }
-
-  days: List<Picking> = [
-    Picking { orchard: river_block, oranges: 2_000 },
-    Picking { orchard: ridge, oranges: 2_500 },
-    Picking { orchard: river_block, oranges: 3_000 },
-    Picking { orchard: river_block, oranges: 3_000 },
-    Picking { orchard: ridge, oranges: 2_000 },
-  ]
-  orders: List<Order> = [
-    Order { buyer: grocer, cartons: 7, first_day: 1, last_day: 2, bonus: 40 },
-    Order { buyer: schools, cartons: 16, first_day: 1, last_day: 5, bonus: 60 },
-    Order { buyer: grocer, cartons: 18, first_day: 3, last_day: 5, bonus: 80 },
-    Order { buyer: harbour, cartons: 12, first_day: 4, last_day: 5, bonus: 150 },
-  ]
-  Season { ..season_of(days, orders), equipment: Equipment {} }
 }
 
 test "the demo season is debriefed after README.md's plan and four idle days" {

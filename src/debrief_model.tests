@@ -1,11 +1,10 @@
 // Checks the debriefs of random games against a plain count, which places one orange at a time.
 import random
-import ./debrief { Debrief, Ledger }
-import ./fruit { Orange, Orchard }
-import ./game { Game, Shift }
-import ./market { Buyer, CartonSpec, Money, Order }
-import ./plan { Equipment, Outlet, Packing, Plan, Storing }
-import ./season { Picking, Season }
+import ./fruit { Orange }
+import ./market { Order }
+import ./plan { Equipment }
+import ./sample_games { Played, play_through, random_game }
+import ./season { Season }
 
 const ranking: List<Text> = [
   "failed_inspection",
@@ -82,90 +81,6 @@ fn most_used(unpacked: [Unpacked], missed: [Missed], equipment: Equipment, cause
   }
 
   given.sum(oranges => oranges.size)
-}
-
-fn random_order(edit rng: random.Rng, days: Int) -> Order {
-  sizes = List.filled_by(2, _ => u8(rng.between(71, 79))).sorted()
-  dates = List.filled_by(2, _ => u8(rng.between(1, days))).sorted()
-  count = rng.between(1, 4)
-  carton = CartonSpec {
-    grade: if rng.chance(0.8) { :fancy } else { :choice },
-    count,
-    min_mm: sizes[0],
-    max_mm: sizes[1],
-    max_off_size: rng.below(count),
-  }
-
-  Order {
-    buyer: Buyer { name: "Buyer", carton, carton_price: Money.units(rng.below(1_000)) },
-    cartons: rng.between(1, 8),
-    first_day: dates[0],
-    last_day: dates[1],
-    bonus: Money.units(rng.below(1_000)),
-  }
-}
-
-fn random_season(edit rng: random.Rng) -> Season {
-  orchard = Orchard {
-    name: "Mixed",
-    mean_mm: 75,
-    spread_mm: 2,
-    drift_mm: 2,
-    fancy_percent: 70,
-    choice_percent: 20,
-  }
-
-  days = List.filled_by(rng.between(1, 6), _ => Picking { orchard, oranges: rng.between(1, 25) })
-  equipment = Equipment {
-    packing_ticks: rng.between(1, 5),
-    table_size: 1,
-    max_laps: 1,
-    storage_size: [0, 3, 50][rng.below(3)],
-    shelf_days: rng.between(1, 3),
-  }
-
-  orders = List.filled_by(rng.between(1, 8), _ => random_order(edit rng, days.size))
-  Season {
-    name: "Random",
-    seed: rng.below(1_000),
-    equipment,
-    sample_size: 1,
-    juice_price: 0.02,
-    days,
-    orders,
-  }
-}
-
-fn random_plan(edit rng: random.Rng, season: Season, game: Game) -> Plan {
-  var outlets = List<Outlet>()
-  for _ in 0..rng.below(6) {
-    (band, at, day) = (rng.between(1, 2), rng.below(season.orders.size), game.days_played + 1)
-    if rng.chance(0.6) and season.orders[at].status(day, game.shipped[at]) is :open {
-      outlets.push(:pack(Packing { band, order: at + 1, packers: 1 }))
-    } else if rng.chance(0.5) {
-      outlets.push(:store(Storing { band, grade: if rng.chance(0.8) { :fancy } else { :choice } }))
-    }
-  }
-
-  Plan { boundaries_mm: [u8(rng.between(73, 77))], outlets }
-}
-
-data Played { season: Season, game: Game, shifts: List<Shift>, debrief: Debrief }
-
-fn play_through(season: Season, plan_for: fn(Game) -> Plan) -> Played {
-  var game = Game(season), shifts = List<Shift>(), ledger = Ledger {}
-  for day in 1..=season.days.size {
-    shift = game.play(season, day, plan_for(game))
-    ledger.add(u8(day), shift)
-    shifts.push(shift)
-  }
-
-  Played { season, game, shifts, debrief: Debrief(season, game, ledger) }
-}
-
-fn random_game(edit rng: random.Rng) -> Played {
-  season = random_season(edit rng)
-  play_through(season, game => random_plan(edit rng, season, game))
 }
 
 fn Played.unpacked(self) -> List<Unpacked> {

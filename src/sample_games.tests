@@ -1,0 +1,186 @@
+// Seasons and whole games, for the tests of what a player is told about them.
+import random
+import ./debrief { Debrief, Ledger }
+import ./fixtures { pack, river_block, store_at }
+import ./fruit { CropSize, Day, MeanSize, Millimetres, Orchard }
+import ./game { Game, Shift }
+import ./market { Buyer, CartonSpec, Money, Order, OrderSize, Price }
+import ./plan { Equipment, Outlet, Packing, Plan, Storing }
+import ./report { Report }
+import ./season { Picking, Season }
+
+pub const idle = Plan { boundaries_mm: [], outlets: [] }
+pub const packing = Plan { ..idle, outlets: [pack(1, 1)] }
+pub const storing = Plan { ..idle, outlets: [store_at(1, :fancy)] }
+
+// The fruit is all fancy, and all of one size.
+pub fn picking(oranges: CropSize, mm: MeanSize) -> Picking {
+  orchard = Orchard {
+    name: "Even",
+    mean_mm: mm,
+    spread_mm: 0,
+    fancy_percent: 100,
+    choice_percent: 0,
+  }
+
+  Picking { orchard, oranges }
+}
+
+pub fn order_for(
+  cartons: OrderSize,
+  days: (Day, Day),
+  mm: (Millimetres, Millimetres) = (60, 90),
+  bonus: Price = 0,
+) -> Order {
+  carton = CartonSpec { grade: :fancy, count: 10, min_mm: mm.0, max_mm: mm.1 }
+  buyer = Buyer { name: "Grocer", carton, carton_price: 10 }
+  Order { buyer, cartons, first_day: days.0, last_day: days.1, bonus }
+}
+
+pub fn season_of(take days: List<Picking>, take orders: List<Order>) -> Season {
+  Season {
+    name: "Navels",
+    seed: 1,
+    equipment: Equipment { packing_ticks: 1 },
+    sample_size: 30,
+    juice_price: 0.02,
+    days,
+    orders,
+  }
+}
+
+// This is demo/season.sh's, with seed 1.
+pub fn demo_season() -> Season {
+  ridge = Orchard {
+    name: "Windy Ridge",
+    mean_mm: 68,
+    spread_mm: 8,
+    drift_mm: 5,
+    fancy_percent: 30,
+    choice_percent: 55,
+  }
+
+  grocer = Buyer {
+    name: "Corner Grocer",
+    carton: CartonSpec { grade: :fancy, count: 88, min_mm: 70, max_mm: 78, max_off_size: 9 },
+    carton_price: 24,
+  }
+
+  harbour = Buyer {
+    name: "Harbour Export",
+    carton: CartonSpec { grade: :fancy, count: 56, min_mm: 80, max_mm: 92, max_off_size: 8 },
+    carton_price: 32,
+  }
+
+  schools = Buyer {
+    name: "School Lunches",
+    carton: CartonSpec { grade: :choice, count: 113, min_mm: 60, max_mm: 76, max_off_size: 20 },
+    carton_price: 18,
+  }
+
+  days: List<Picking> = [
+    Picking { orchard: river_block, oranges: 2_000 },
+    Picking { orchard: ridge, oranges: 2_500 },
+    Picking { orchard: river_block, oranges: 3_000 },
+    Picking { orchard: river_block, oranges: 3_000 },
+    Picking { orchard: ridge, oranges: 2_000 },
+  ]
+  orders: List<Order> = [
+    Order { buyer: grocer, cartons: 7, first_day: 1, last_day: 2, bonus: 40 },
+    Order { buyer: schools, cartons: 16, first_day: 1, last_day: 5, bonus: 60 },
+    Order { buyer: grocer, cartons: 18, first_day: 3, last_day: 5, bonus: 80 },
+    Order { buyer: harbour, cartons: 12, first_day: 4, last_day: 5, bonus: 150 },
+  ]
+  Season { ..season_of(days, orders), equipment: Equipment {} }
+}
+
+pub data Played { season: Season, game: Game, shifts: List<Shift>, debrief: Debrief }
+
+pub fn play_through(season: Season, plan_for: fn(Game) -> Plan) -> Played {
+  var game = Game(season), shifts = List<Shift>(), ledger = Ledger {}
+  for day in 1..=season.days.size {
+    shift = game.play(season, day, plan_for(game))
+    ledger.add(u8(day), shift)
+    shifts.push(shift)
+  }
+
+  Played { season, game, shifts, debrief: Debrief(season, game, ledger) }
+}
+
+// There's a plan for each day.
+pub fn play_plans(season: Season, plans: [Plan]) -> Played {
+  play_through(season, game => plans[game.days_played])
+}
+
+pub fn Played.report(self, day: Int) -> Report { Report(@season, u8(day), @shifts[day - 1]) }
+
+fn random_order(edit rng: random.Rng, days: Int) -> Order {
+  sizes = List.filled_by(2, _ => u8(rng.between(71, 79))).sorted()
+  dates = List.filled_by(2, _ => u8(rng.between(1, days))).sorted()
+  count = rng.between(1, 4)
+  carton = CartonSpec {
+    grade: if rng.chance(0.8) { :fancy } else { :choice },
+    count,
+    min_mm: sizes[0],
+    max_mm: sizes[1],
+    max_off_size: rng.below(count),
+  }
+
+  Order {
+    buyer: Buyer { name: "Buyer", carton, carton_price: Money.units(rng.below(1_000)) },
+    cartons: rng.between(1, 8),
+    first_day: dates[0],
+    last_day: dates[1],
+    bonus: Money.units(rng.below(1_000)),
+  }
+}
+
+fn random_season(edit rng: random.Rng) -> Season {
+  orchard = Orchard {
+    name: "Mixed",
+    mean_mm: 75,
+    spread_mm: 2,
+    drift_mm: 2,
+    fancy_percent: 70,
+    choice_percent: 20,
+  }
+
+  days = List.filled_by(rng.between(1, 6), _ => Picking { orchard, oranges: rng.between(1, 25) })
+  equipment = Equipment {
+    packing_ticks: rng.between(1, 5),
+    table_size: 1,
+    max_laps: 1,
+    storage_size: [0, 3, 50][rng.below(3)],
+    shelf_days: rng.between(1, 3),
+  }
+
+  orders = List.filled_by(rng.between(1, 8), _ => random_order(edit rng, days.size))
+  Season {
+    name: "Random",
+    seed: rng.below(1_000),
+    equipment,
+    sample_size: 1,
+    juice_price: 0.02,
+    days,
+    orders,
+  }
+}
+
+fn random_plan(edit rng: random.Rng, season: Season, game: Game) -> Plan {
+  var outlets = List<Outlet>()
+  for _ in 0..rng.below(6) {
+    (band, at, day) = (rng.between(1, 2), rng.below(season.orders.size), game.days_played + 1)
+    if rng.chance(0.6) and season.orders[at].status(day, game.shipped[at]) is :open {
+      outlets.push(:pack(Packing { band, order: at + 1, packers: 1 }))
+    } else if rng.chance(0.5) {
+      outlets.push(:store(Storing { band, grade: if rng.chance(0.8) { :fancy } else { :choice } }))
+    }
+  }
+
+  Plan { boundaries_mm: [u8(rng.between(73, 77))], outlets }
+}
+
+pub fn random_game(edit rng: random.Rng) -> Played {
+  season = random_season(edit rng)
+  play_through(season, game => random_plan(edit rng, season, game))
+}
