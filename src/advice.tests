@@ -1,7 +1,8 @@
 // Plays the games that the advice is about, and checks that it's true of them.
+import random
 import ./fixtures { pack, store_at }
 import ./plan { Equipment, Plan }
-import ./sample_games { idle, order_for, packing, picking, play_plans, season_of }
+import ./sample_games { Played, idle, order_for, packing, picking, play_plans, season_of }
 import ./season { Season }
 
 test "the debrief's advice on overflow doesn't send a player to a storing outlet that costs pay" {
@@ -18,4 +19,41 @@ test "the debrief's advice on overflow doesn't send a player to a storing outlet
     == "Tables were full on every lap. Put any spare packers on the orders that end soonest. A "
       + "storing outlet behind them takes the fruit that would have gone around again, so they may "
       + "pack less."
+}
+
+// All the advice in a one-day game's report and debrief.
+fn Played.advice(self) -> List<Text> {
+  @report(1).losses.map(loss => loss.advice) + @debrief.losses.map(loss => loss.advice)
+}
+
+// The first order may or may not be filled, and the second is never packed for.
+fn random_day(edit rng: random.Rng) -> Season {
+  equipment = Equipment {
+    packing_ticks: rng.between(1, 16),
+    table_size: rng.between(1, 12),
+    max_laps: rng.between(1, 3),
+  }
+
+  orders = List.filled_by(2, _ => order_for(rng.between(1, 10), (1, 1)))
+  Season { ..season_of([picking(rng.between(1, 150), 75)], orders), equipment }
+}
+
+fn packing_at(outlets: Size) -> Plan { Plan { ..idle, outlets: List.filled(outlets, pack(1, 1)) } }
+
+test "no advice names a storing outlet without a warning, in a game where one would pack less" {
+  var costly = 0
+  for seed in 0..300 {
+    var rng = random.new(seed)
+    (season, plan) = (random_day(edit rng), packing_at(rng.between(1, 3)))
+    played = play_plans(season, [plan])
+    stored = play_plans(season, [Plan { ..plan, outlets: plan.outlets + [store_at(1, :fancy)] }])
+    if stored.debrief.oranges.packed >= played.debrief.oranges.packed { continue }
+
+    costly += 1
+    for advice in played.advice() {
+      if advice.contains("storing outlet") { expect advice.contains("may pack less") }
+    }
+  }
+
+  expect costly > 0
 }
