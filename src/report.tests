@@ -3,6 +3,9 @@ import ./fruit { CropSize, GoodGrade, Millimetres, Orchard }
 import ./game { Game }
 import ./market { Buyer, CartonSpec, Order, OrderSize }
 import ./plan { Equipment, Outlet }
+import ./sample_games {
+  cull_day, hoarded_demo, packing, picking, play_plans, season_keeping, storing,
+}
 import ./season { Picking }
 
 fn Game.report_on(edit self, season: Season, take outlets: List<Outlet>) -> Report {
@@ -172,4 +175,40 @@ test "a hundred overlapping orders share the largest crop" {
   orders = List.filled(50, order_for(10, 60, 90)) + List.filled(50, order_for(8, 76, 90))
   expect one_day_report(orders, idle_plan, oranges: 10_000).loss_figures()
     == [(:no_outlet, 9_000, 1_000)]
+}
+
+fn order_on(days: (Day, Day), cartons: OrderSize) -> Order {
+  Order { ..order_for(cartons, 60, 90), first_day: days.0, last_day: days.1 }
+}
+
+// Ten oranges are stored on day 1, and spoil on day 3.
+fn spoiling_for(order: Order) -> Report {
+  season = season_keeping(1, [picking(10, 75), cull_day, cull_day], [order])
+  play_plans(season, [storing, storing, packing]).report(3)
+}
+
+test "spoiled fruit isn't lost to an order that opened too late for it" {
+  report = spoiling_for(order_on((3, 3), cartons: 1))
+  expect report.juice == JuiceTotals { cull: 10, surplus: 10, lost: 0 }
+  expect report.loss_figures() == [(:spoiled, 0, 10)]
+}
+
+test "spoiled fruit is lost to an order that opened on its last sound day" {
+  expect spoiling_for(order_on((2, 3), cartons: 1)).loss_figures() == [(:spoiled, 10, 0)]
+}
+
+test "spoiled fruit leaves an order that opened today to the fresh" {
+  orders = listed_each_way([order_on((2, 3), cartons: 1), order_on((3, 3), cartons: 2)])
+  earlier = if orders[0].first_day == 2 { 1 } else { 2 }
+  season = season_keeping(1, [picking(30, 75), cull_day, picking(8, 75)], orders)
+  expect play_plans(season, [storing, storing, idle_plan]).report(3).loss_figures()
+    == [(:spoiled, 10, 20), (:no_outlet, 8, 0)]
+
+  plan = Plan { ..idle_plan, outlets: [pack(1, earlier)] }
+  expect play_plans(season, [storing, storing, plan]).report(3).loss_figures()
+    == [(:spoiled, 10, 20), (:part_carton, 8, 0)]
+}
+
+test "fruit that spoils in the demo season is lost only to the orders that were open in time" {
+  expect hoarded_demo().report(4).loss_figures() == [(:no_outlet, 1_936, 756), (:spoiled, 179, 221)]
 }

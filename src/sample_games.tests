@@ -5,7 +5,7 @@ import ./fixtures { pack, river_block, store_at }
 import ./fruit { CropSize, Day, MeanSize, Millimetres, Orchard }
 import ./game { Game, Shift }
 import ./market { Buyer, CartonSpec, Money, Order, OrderSize, Price }
-import ./plan { Equipment, Outlet, Packing, Plan, Storing }
+import ./plan { Equipment, Outlet, Packing, Plan, ShelfDays, Storing }
 import ./report { Report }
 import ./season { Picking, Season }
 
@@ -24,6 +24,11 @@ pub fn picking(oranges: CropSize, mm: MeanSize) -> Picking {
   }
 
   Picking { orchard, oranges }
+}
+
+pub const cull_day = Picking {
+  orchard: Orchard { name: "Cull", mean_mm: 75, spread_mm: 0, fancy_percent: 0, choice_percent: 0 },
+  oranges: 10,
 }
 
 pub fn order_for(
@@ -47,6 +52,11 @@ pub fn season_of(take days: List<Picking>, take orders: List<Order>) -> Season {
     days,
     orders,
   }
+}
+
+// The fruit keeps for `shelf_days` nights, and the rest of the equipment is at its defaults.
+pub fn season_keeping(shelf_days: ShelfDays, take days: List<Picking>, take orders: List<Order>) -> Season {
+  Season { ..season_of(days, orders), equipment: Equipment { shelf_days } }
 }
 
 // This is demo/season.sh's, with seed 1.
@@ -92,6 +102,12 @@ pub fn demo_season() -> Season {
     Order { buyer: harbour, cartons: 12, first_day: 4, last_day: 5, bonus: 150 },
   ]
   Season { ..season_of(days, orders), equipment: Equipment {} }
+}
+
+// For three days the demo season's larger fancy fruit is stored, and then it's left to spoil.
+pub fn hoarded_demo() -> Played {
+  hoarding = Plan { boundaries_mm: [76], outlets: [store_at(2, :fancy)] }
+  play_plans(demo_season(), [hoarding, hoarding, hoarding, idle, idle])
 }
 
 pub data Played { season: Season, game: Game, shifts: List<Shift>, debrief: Debrief }
