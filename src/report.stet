@@ -59,6 +59,10 @@ pub fn Report.new(season: Season, day: Day, shift: Shift) -> Report {
   claim result.juice.surplus == result.losses.sum(loss => loss.surplus)
   claim result.juice.cull + result.juice.lost + result.juice.surplus == shift.outcome.juice.size
 
+  // A player is never blamed for fruit that no order was open in time to take.
+  claim result.juice.lost
+    <= shift.outcome.juice.count(juiced => could_have_shipped(juiced.orange, season, day))
+
   // The player is shown the plan that ran, and what it earned.
   claim result.day == day and result.plan == shift.plan and result.earned_from == shift.earnings
   claim result.earned == shift.earnings.cartons + shift.earnings.bonuses + shift.earnings.juice
@@ -90,6 +94,18 @@ pub fn Report.new(season: Season, day: Day, shift: Shift) -> Report {
       OutletResult { outlet, cartons, tally: format.Flat(tally) }
     }),
     bands: band_results(shift.plan, outcome),
+  }
+}
+
+// One of the day's orders is for its grade and size, and had opened by the last day that it could
+// be packed.
+spec fn could_have_shipped(orange: Orange, season: Season, day: Day) -> Bool {
+  any order in season.orders {
+    carton = order.buyer.carton
+    order.first_day <= day <= order.last_day
+      and orange.grade == carton.grade
+      and carton.min_mm <= orange.mm <= carton.max_mm
+      and order.first_day <= orange.day + season.equipment.shelf_days
   }
 }
 

@@ -55,7 +55,11 @@ pub fn season_of(take days: List<Picking>, take orders: List<Order>) -> Season {
 }
 
 // The fruit keeps for `shelf_days` nights, and the rest of the equipment is at its defaults.
-pub fn season_keeping(shelf_days: ShelfDays, take days: List<Picking>, take orders: List<Order>) -> Season {
+pub fn season_keeping(
+  shelf_days: ShelfDays,
+  take days: List<Picking>,
+  take orders: List<Order>,
+) -> Season {
   Season { ..season_of(days, orders), equipment: Equipment { shelf_days } }
 }
 
