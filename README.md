@@ -46,7 +46,7 @@ This needs curl and jq. [demo/season.sh](demo/season.sh) sets up a five-day seas
 - **Storage.** Stored fruit runs first the next day, and may be stored again. It spoils after `shelf_days` nights.
 - **Score.** You earn each carton's price, an order's bonus when you fill it, and a little for each orange that's juiced.
 
-A report splits the juice into `cull`, `lost` and `surplus`. `lost` is the most good oranges in the juice that the day's short orders could have used between them. An orange serves at most one order, whose grade and size range it has to fit, and an order uses no more than it ended the shift short of. An orange's age is ignored, so spoiled fruit can count as lost to an order that opened too late for it. The other good oranges are `surplus`.
+A report splits the juice into `cull`, `lost` and `surplus`. `lost` is the most good oranges in the juice that the day's short orders could have used between them. An orange serves at most one order, whose grade and size range it has to fit, and an order uses no more than it ended the shift short of. The order's first day has to be at most `shelf_days` days after the orange was picked, so spoiled fruit isn't lost to an order that opened too late for it. The other good oranges are `surplus`.
 
 `losses` gives the causes with advice, costliest first, and `outlets` and `bands` show where to look. Fruit that came closest to shipping is counted first: `failed_inspection`, `part_carton`, `overflow`, `spoiled`, `outlet_closed`, then `no_outlet`. A cause's `lost` is what its fruit adds to the most that the orders could have used of the causes before it.
 

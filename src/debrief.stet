@@ -5,8 +5,8 @@ import json { Json }
 import ./fruit { Day, Orange }
 import ./game { Earnings, Game, Shift, worth_of }
 import ./leftovers {
-  Cause, FruitCount, Leftover, Shortfall, cause_of, fruit_for, is_most_usable, lost_by_rank,
-  rank_of,
+  Cause, FruitCount, Leftover, Shortfall, cause_of, fruit_for, is_most_usable, left_over,
+  leftovers_in, lost_by_rank, rank_of,
 }
 import ./line { Carton, Juiced, Outcome }
 import ./market { Money, Order }

@@ -19,16 +19,6 @@ spec fn full_pay(orders: [Order]) -> Int {
   orders.sum(order => order.buyer.carton_price.units * order.cartons + order.bonus.units)
 }
 
-spec fn left_over(orange: Orange, day: Day, fate: Cause) -> Leftover {
-  Leftover { grade: orange.grade, mm: orange.mm, picked: orange.day, day, fate }
-}
-
-spec fn leftovers_in(juice: [Juiced], day: Day) -> [Leftover] {
-  juice.filter_map(
-    juiced => cause_of(juiced.reason).map(cause => left_over(juiced.orange, day, cause))
-  )
-}
-
 spec fn leftovers_of(season: Season, game: Game, ledger: Ledger) -> [Leftover] {
   ledger.juiced
     + game.storage.map(orange => left_over(orange, u8(season.days.size), :left_in_storage))

@@ -1,8 +1,9 @@
-// The good fruit that a season didn't pack, and what its missed orders could have done with it.
+// The good fruit that a shift or a season didn't pack, and what the short orders could have done
+// with it.
 part leftovers_rules, proofs/best_allotment
 
 import ./fruit { Day, Grade, Millimetres, Orange, max_days }
-import ./line { JuiceReason }
+import ./line { JuiceReason, Juiced }
 import ./market { Order }
 import ./order_set { OrderSet }
 import ./plan { Equipment }
@@ -72,7 +73,7 @@ pub fn fruit_for(order: Order, leftovers: [Leftover], equipment: Equipment) -> L
   counts.filter(count => count.oranges > 0)
 }
 
-// An order, and how many oranges it ended the season short of.
+// An order, and how many oranges it ended the shift or the season short of.
 pub data Shortfall { order: Order, oranges: Size }
 
 // Returns what each cause lost, by rank. That's how many more leftovers the orders could have used

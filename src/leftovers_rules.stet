@@ -16,6 +16,16 @@ pub spec fn rank_of(cause: Cause) -> Int {
   }
 }
 
+pub spec fn left_over(orange: Orange, day: Day, fate: Cause) -> Leftover {
+  Leftover { grade: orange.grade, mm: orange.mm, picked: orange.day, day, fate }
+}
+
+pub spec fn leftovers_in(juice: [Juiced], day: Day) -> [Leftover] {
+  juice.filter_map(
+    juiced => cause_of(juiced.reason).map(cause => left_over(juiced.orange, day, cause))
+  )
+}
+
 // It has the buyer's grade and size, and would have been sound on one of the order's days.
 spec fn Leftover.could_serve(self, order: Order, equipment: Equipment) -> Bool {
   @grade == order.buyer.carton.grade

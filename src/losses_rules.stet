@@ -1,25 +1,27 @@
-// What "the most fruit that the orders could have used" means, for the claims in losses.stet. None
-// of this is built.
+// What a shift's losses have to be, for the claims in losses.stet. None of this is built.
 part of losses
 
-// The losses are right for all of the causes.
-pub spec fn explain(losses: [Loss], juice: [Juiced], unmet: [Demand]) -> Bool {
-  explain_first(losses, juice, unmet, ranks: rank_of(:cull))
+// Each cause that juiced any good fruit is listed once, with all of it. What's lost to the causes
+// up to any point is the most of their fruit that the orders could have used.
+pub spec fn explain(
+  losses: [Loss],
+  juice: [Juiced],
+  day: Day,
+  unmet: [Shortfall],
+  equipment: Equipment,
+) -> Bool {
+  lists_causes(losses, juice, rank_of(:cull)) and every ranks in 1..=rank_of(:cull) {
+    is_most_usable(lost_to(losses, ranks), leftovers_in(juice, day), unmet, equipment, ranks)
+  }
 }
 
-// The losses are right for the first `ranks` causes. Each cause that juiced any fruit is listed
-// once, with all of it. What's lost to the causes up to any point is the most of their fruit that
-// the orders could have used.
-spec fn explain_first(losses: [Loss], juice: [Juiced], unmet: [Demand], ranks: Int) -> Bool {
+spec fn lists_causes(losses: [Loss], juice: [Juiced], ranks: Int) -> Bool {
   (every loss in losses {
     rank_of(loss.cause) < ranks and loss.lost + loss.surplus == juiced_by(juice, loss.cause)
   })
-    and (every cause: JuiceReason {
+    and every cause: JuiceReason {
       is_listed = rank_of(cause) < ranks and juiced_by(juice, cause) > 0
       losses.count(loss => loss.cause == cause) == if is_listed { 1 } else { 0 }
-    })
-    and every count in 0..=ranks {
-      is_most_usable(lost_to(losses, count), stock_of(juice, count), unmet)
     }
 }
 
@@ -45,77 +47,46 @@ spec fn lost_to(losses: [Loss], ranks: Int) -> Int {
   losses.sum(loss => if rank_of(loss.cause) < ranks { Int(loss.lost) } else { 0 })
 }
 
-// The fruit of the first `ranks` causes.
-spec fn stock_of(juice: [Juiced], ranks: Int) -> [Int] {
-  range_list(0, slot_count).map(slot => juice.count(juiced => {
-    rank_of(juiced.reason) < ranks and slot_for(juiced.orange.grade, juiced.orange.mm) == slot
-  }))
-}
-
 // The way that the orders are listed never changes a cause's lost or surplus.
 pub proof fn listing_of_orders_is_ignored(
   juice: [Juiced],
-  unmet: [Demand],
-  relisted: [Demand],
+  day: Day,
+  unmet: [Shortfall],
+  relisted: [Shortfall],
+  equipment: Equipment,
   first: [Loss],
   second: [Loss],
 ) {
   require is_permutation(unmet, relisted)
-  require explain(first, juice, unmet), explain(second, juice, relisted)
+  require explain(first, juice, day, unmet, equipment)
+  require explain(second, juice, day, relisted, equipment)
   claim every loss in first {
     any other in second {
       other.cause == loss.cause and other.lost == loss.lost and other.surplus == loss.surplus
     }
   } by {
-    explanations_agree(first, second, juice, unmet, relisted, loss)
+    lost_to_one_cause(first, loss)
+    if second.first_where(other => other.cause == loss.cause) is some(twin) {
+      lost_to_one_cause(second, twin)
+    }
+  }
+
+  prove every ranks in 1..=causes.size { lost_to(first, ranks) == lost_to(second, ranks) } by {
+    leftovers.listing_of_orders_is_ignored(
+      lost_to(first, ranks),
+      lost_to(second, ranks),
+      leftovers_in(juice, day),
+      unmet,
+      relisted,
+      equipment,
+      ranks,
+    )
   }
 }
 
-// The oranges that one order gets, counted as a Stock's are.
-spec data Share { demand: Demand, oranges: List<Int> }
-spec data Sharing { shares: List<Share> }
+proof fn lost_to_one_cause(losses: [Loss], loss: Loss) {
+  require losses.has(loss), losses.count(other => other.cause == loss.cause) == 1
 
-// Some way to share out the stock uses this many oranges, and none uses more.
-spec fn is_most_usable(count: Int, stock: [Int], unmet: [Demand]) -> Bool {
-  opaque
-  (any sharing: Sharing {
-    sharing.is_possible(stock, unmet) and sharing.total() == count
-  })
-    and every sharing: Sharing {
-      if sharing.is_possible(stock, unmet) { sharing.total() <= count }
-    }
+  rank = rank_of(loss.cause)
+  claim lost_to(losses, rank + 1) == lost_to(losses, rank) + loss.lost
 }
-
-// Each order has one share, and no orange is in two.
-spec fn Sharing.is_possible(self, stock: [Int], unmet: [Demand]) -> Bool {
-  is_permutation(@shares.map(share => share.demand), unmet) and fit_in(@shares, stock)
-}
-
-spec fn fit_in(shares: [Share], stock: [Int]) -> Bool {
-  (every share in shares { share.is_wanted() })
-    and every slot, count in stock { shares.sum(share => share.oranges.get(slot) else 0) <= count }
-}
-
-// The oranges are of the order's grade and sizes, and no more than it's short of.
-spec fn Share.is_wanted(self) -> Bool {
-  is_stock(@oranges)
-    and @oranges.sum() <= shortfall_of(@demand)
-    and every slot, count in @oranges { count == 0 or wants(@demand, slot) }
-}
-
-spec fn Sharing.total(self) -> Int { @shares.sum(share => share.oranges.sum()) }
-
-spec fn is_stock(counts: [Int]) -> Bool {
-  counts.size == slot_count and every count in counts { count >= 0 }
-}
-
-spec fn shortfall_of(demand: Demand) -> Int {
-  claim result >= 0
-
-  demand.cartons * demand.carton.count
-}
-
-spec fn wants(demand: Demand, slot: Int) -> Bool { first_slot(demand) <= slot <= last_slot(demand) }
-spec fn first_slot(demand: Demand) -> Int { slot_for(demand.carton.grade, demand.carton.min_mm) }
-spec fn last_slot(demand: Demand) -> Int { slot_for(demand.carton.grade, demand.carton.max_mm) }
-spec fn slot_for(grade: Grade, mm: u8) -> Int { 256 * Int(grade) + mm }

@@ -159,6 +159,21 @@ test "a season that makes no sense is refused, and the reply says where" {
   })
 }
 
+test "a season may have 100 orders, and no more" {
+  with_server(() => {
+    meg = log_in("meg")
+    body = season_body(meg)
+    order = json.object()
+      .put("buyer", meg.get("/buyers").text_at("items.0.id"))
+      .put("cartons", 1)
+      .finish()
+    for (added, status) in [(98, 201), (99, 400)] {
+      longer = body.replace(`"orders":[`, `"orders":[` + "{order},".repeat(added))
+      expect meg.post("/seasons", longer).status() == status
+    }
+  })
+}
+
 // Returns the game's path.
 fn start_game(player: TestClient, season: Str) -> Text {
   "/games/{player.post("/games", json.object().put("season", season).finish()).text_at("id")}"

@@ -3,6 +3,7 @@ import format
 import json { Json }
 import ./fruit { Day, Grade, Orange }
 import ./game { Earnings, Shift }
+import ./leftovers { Shortfall }
 import ./line { Outcome, OutletTally }
 import ./losses { Loss }
 import ./market { Money, Order, OrderStatus }
@@ -54,7 +55,8 @@ pub data BandResult { band: Int, grade: Grade, packed: Int = 0, stored: Int = 0,
 
 pub fn Report.new(season: Season, day: Day, shift: Shift) -> Report {
   // The losses are set against what the day's orders still wanted when the shift ended.
-  claim losses.explain(result.losses, shift.outcome.juice, season.demands(day, shift.shipped))
+  spec unmet = unmet_on(day, season.orders, shift.shipped)
+  claim losses.explain(result.losses, shift.outcome.juice, day, unmet, season.equipment)
   claim result.juice.lost == result.losses.sum(loss => loss.lost)
   claim result.juice.surplus == result.losses.sum(loss => loss.surplus)
   claim result.juice.cull + result.juice.lost + result.juice.surplus == shift.outcome.juice.size
@@ -68,7 +70,8 @@ pub fn Report.new(season: Season, day: Day, shift: Shift) -> Report {
   claim result.earned == shift.earnings.cartons + shift.earnings.bonuses + shift.earnings.juice
 
   outcome = shift.outcome
-  breakdown = losses.break_down(outcome.juice, unmet: season.demands(day, shift.shipped))
+  breakdown =
+    losses.break_down(outcome.juice, day, shortfalls(season.orders, day, shift), season.equipment)
   Report {
     day,
     plan: shift.plan,
@@ -107,6 +110,24 @@ spec fn could_have_shipped(orange: Orange, season: Season, day: Day) -> Bool {
       and carton.min_mm <= orange.mm <= carton.max_mm
       and order.first_day <= orange.day + season.equipment.shelf_days
   }
+}
+
+// On its days an order is short of all that it's still owed, and on other days of nothing.
+spec fn unmet_on(day: Day, orders: [Order], shipped: [Size]) -> [Shortfall] {
+  range_list(0, orders.size).map(at => {
+    order = orders[at]
+    owed = max(order.cartons - (shipped.get(at) else 0), 0) * order.buyer.carton.count
+    Shortfall { order, oranges: if order.first_day <= day <= order.last_day { owed } else { 0 } }
+  })
+}
+
+fn shortfalls(orders: [Order], day: Day, shift: Shift) -> List<Shortfall> {
+  claim result == unmet_on(day, orders, shift.shipped)
+
+  List.filled_by(orders.size, at => {
+    demand = orders[at].demand(day, shift.shipped[at])
+    Shortfall { order: orders[at], oranges: demand.cartons * demand.carton.count }
+  })
 }
 
 fn order_results(orders: [Order], day: Day, shift: Shift) -> List<OrderResult> {

@@ -6,7 +6,7 @@ import ./plan { Equipment, Outlet }
 import ./sample_games {
   cull_day, hoarded_demo, packing, picking, play_plans, season_keeping, storing,
 }
-import ./season { Picking }
+import ./season { Picking, max_orders }
 
 fn Game.report_on(edit self, season: Season, take outlets: List<Outlet>) -> Report {
   day = @today(season) else panic("the season is over")
@@ -88,8 +88,11 @@ fn workable_plan(season: Season, game: Game, day: Day, wish: Plan) -> Plan {
 }
 
 // The claims say nothing of a call that panics.
-test "any season can be played through and reported on" (season: Season, wish: Plan) {
+test "any season can be played through and reported on" (drawn: Season, wish: Plan) {
   set_time_limit(120s)
+
+  // A manager can't set more orders than this.
+  season = Season { ..drawn, orders: copy drawn.orders.first_items(max_orders) }
   var game = Game(season)
   while game.today(season) is some(day) {
     shift = game.play(season, day, workable_plan(season, game, day, wish))

@@ -1,9 +1,9 @@
 // Shares oranges among orders, so that as many as possible are used.
 //
-// A report can let its orders take turns, since they differ only in size. Over a season they differ
-// in days too, so a spare orange may only fit in by a chain: it goes to a full order, which passes
-// one of its own to another, and so on to an order with room. This is a maximum flow, but a season
-// can have 30 million pairs of an orange and an order, which is too many to list for `graph`.
+// Orders differ in days as well as in size, so they can't just take turns. A spare orange may only
+// fit in by a chain: it goes to a full order, which passes one of its own to another, and so on to
+// an order with room. This is a maximum flow, but a season can have 30 million pairs of an orange
+// and an order, which is too many to list for `graph`.
 part sharing_rules
 
 import ./order_set { OrderSet }
