@@ -19,6 +19,11 @@ test "the debrief's advice on overflow doesn't send a player to a storing outlet
     == "Tables were full on every lap. Put any spare packers on the orders that end soonest. A "
       + "storing outlet behind them takes the fruit that would have gone around again, so they may "
       + "pack less."
+
+  expect stored.debrief.losses.map(it => (it.cause, it.lost))
+    == [(:left_in_storage, 82), (:part_carton, 8)]
+  expect stored.debrief.losses[0].advice
+    == "Fruit was still in storage when its order closed. Pack it by the order's last day."
 }
 
 // All the advice in a one-day game's report and debrief.

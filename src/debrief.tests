@@ -4,7 +4,8 @@ import ./losses { Loss }
 import ./plan { Equipment, Plan }
 import ./report { Report }
 import ./sample_games {
-  demo_season, idle, order_for, packing, picking, play_plans, season_of, storing,
+  cull_day, demo_season, hoarded_demo, idle, order_for, packing, picking, play_plans,
+  season_keeping, season_of, storing,
 }
 import ./season { Picking }
 
@@ -100,6 +101,33 @@ test "fruit that had spoiled by an order's first day couldn't have served it" {
   debrief = hoard_for(order_for(10, (3, 3), bonus: 20))
   expect debrief.missed[0].within_reach == 40
   expect debrief.oranges.surplus == 22 and debrief.loss_figures() == [(:left_in_storage, 44)]
+}
+
+test "fruit that was stored when its order closed was left in storage, whatever became of it" {
+  (shelf_days, later) = each((2, idle), (1, storing), (2, storing))
+  season = season_keeping(shelf_days, [picking(10, 75), cull_day, cull_day], [order_for(1, (1, 1))])
+  debrief = debrief_after(season, [storing, later, later])
+  expect debrief.loss_figures() == [(:left_in_storage, 10)]
+  expect debrief.missed[0].within_reach == 10
+  expect debrief.missed[0].fruit_figures() == [(1, :left_in_storage, 10)]
+}
+
+test "the same fruit is left in storage for an order that had closed, and juiced for an open one" {
+  var orders: List<Order> = [order_for(1, (1, 1)), order_for(1, (2, 2))]
+  earlier = each(0, 1)
+  orders.swap(0, earlier)
+  debrief = debrief_after(season_keeping(2, [picking(15, 75), cull_day], orders), [storing, idle])
+  expect debrief.loss_figures() == [(:no_outlet, 10), (:left_in_storage, 5)]
+  expect debrief.missed[earlier].fruit_figures() == [(1, :left_in_storage, 15)]
+  expect debrief.missed[1 - earlier].fruit_figures() == [(2, :no_outlet, 15)]
+}
+
+test "fruit that spoils in the demo season was left in storage for the order that had closed" {
+  debrief = hoarded_demo().debrief
+  expect debrief.missed[0].fruit_figures().last() == (2, :left_in_storage, 179)
+  expect debrief.missed[2].fruit_figures().has((4, :spoiled, 179))
+  expect debrief.loss_figures()
+    == [(:no_outlet, 3_915), (:outlet_closed, 424), (:spoiled, 179), (:not_stored, 162)]
 }
 
 test "causes that lost the same are listed by rank" {
