@@ -95,6 +95,9 @@ pub fn Debrief.new(season: Season, game: Game, ledger: Ledger) -> Debrief {
   // Nobody is blamed for more fruit than they had.
   claim result.oranges.surplus >= 0
 
+  // Nor for anything that they did after an order had closed.
+  claim every shown in result.missed { shown.blames_no_later_day(season.orders) }
+
   // Every orange is counted once, and so is all that the orders could have paid.
   claim result.oranges.packed == ledger.packed and result.oranges.cull == ledger.cull
   claim if ledger.balances(season, game) and game.days_played == season.days.size {

@@ -17,10 +17,16 @@ const ranking: List<Text> = [
   "not_stored",
 ]
 
-data Unpacked { orange: Orange, juiced: (Int, Text)? }  // The day and the reason.
+data Unpacked {
+  orange: Orange,
+  juiced: (Int, Text)?,  // The day and the reason.
+  stored_on: List<Int>,  // The days that ended with it in storage.
+}
+
 data Missed { number: Int, order: Order, short: Int }
 
-fn cause_for(item: Unpacked, order: Order, equipment: Equipment) -> Text? {
+// Returns the day and the cause.
+fn blame_for(item: Unpacked, order: Order, equipment: Equipment) -> (Int, Text)? {
   (orange, wanted) = (item.orange, order.buyer.carton)
   if orange.grade != wanted.grade or orange.mm < wanted.min_mm or orange.mm > wanted.max_mm {
     return none
@@ -35,8 +41,9 @@ fn cause_for(item: Unpacked, order: Order, equipment: Equipment) -> Text? {
   }
 
   if not is_in_time { return none }
-  (day, reason) = item.juiced else return "left_in_storage"
-  if day < order.first_day { "not_stored" } else { reason }
+  if item.stored_on.has(order.last_day) { return (order.last_day, "left_in_storage") }
+  (day, reason) = item.juiced else panic("fruit that's never juiced is stored every day")
+  (day, if day < order.first_day { "not_stored" } else { reason })
 }
 
 // Finds a place for one orange, moving others if it has to. `given` has each order's oranges.
@@ -71,7 +78,7 @@ fn most_used(unpacked: [Unpacked], missed: [Missed], equipment: Equipment, cause
   var given = List.filled(missed.size, List<Int>())
   for orange, item in unpacked {
     for at, short in missed {
-      if cause_for(item, short.order, equipment) is some(cause) and causes.has(cause) {
+      if blame_for(item, short.order, equipment) is some((_, cause)) and causes.has(cause) {
         choices[orange].push(at)
       }
     }
@@ -83,11 +90,20 @@ fn most_used(unpacked: [Unpacked], missed: [Missed], equipment: Equipment, cause
   given.sum(oranges => oranges.size)
 }
 
+fn Played.history_of(self, orange: Orange, take juiced: (Int, Text)?) -> Unpacked {
+  days = List.filled_by(@shifts.size, at => at + 1)
+  Unpacked {
+    orange,
+    juiced,
+    stored_on: days.filter(day => @shifts[day - 1].outcome.stored.has(orange)),
+  }
+}
+
 fn Played.unpacked(self) -> List<Unpacked> {
-  var items = @game.storage.map(orange => Unpacked { orange, juiced: none })
+  var items = @game.storage.map(orange => @history_of(orange, juiced: none))
   for at, shift in @shifts {
     for juiced in shift.outcome.juice {
-      items.push(Unpacked { orange: juiced.orange, juiced: (at + 1, Text(juiced.reason.name)) })
+      items.push(@history_of(juiced.orange, juiced: (at + 1, Text(juiced.reason.name))))
     }
   }
 
@@ -148,8 +164,7 @@ test "each missed order shows its fruit, what that could have paid, and what was
       order = season.orders[shown.order - 1]
       var counts = Map<(Int, Int), Int>()
       for item in unpacked {
-        cause = cause_for(item, order, season.equipment) else continue
-        day = if item.juiced is some((juiced_on, _)) { juiced_on } else { season.days.size }
+        (day, cause) = blame_for(item, order, season.equipment) else continue
         counts.increment((day, ranking.find(cause) else panic("every cause has a rank")))
       }
 

@@ -32,6 +32,10 @@ spec fn unmet_of(orders: [Order], shipped: [Size]) -> [Shortfall] {
   })
 }
 
+spec fn MissedOrder.blames_no_later_day(self, orders: [Order]) -> Bool {
+  orders.get(@order - 1) is some(terms) and every count in @fruit { count.day <= terms.last_day }
+}
+
 // What's lost to the first `ranks` causes.
 spec fn lost_to(losses: [SeasonLoss], ranks: Int) -> Int {
   losses.sum(loss => if rank_of(loss.cause) < ranks { Int(loss.lost) } else { 0 })
