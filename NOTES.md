@@ -24,6 +24,7 @@
 18. Combining part cartons never changes the outlet that an orange drops at, what's stored, or a carton that was filled during the laps.
 19. A combined carton holds only fruit that was packed for its own order in that shift.
 20. A report never counts fruit as lost to an order that opened after it could last be packed.
+21. A debrief never blames a day after an order closed for missing that order.
 
 ## Other rules
 - A day is a day of the harvest, and a player may play the next one at once.

@@ -56,14 +56,14 @@ Adding up the reports misleads, since they count an order's shortfall again each
 
     call /games/$game/debrief | jq
 
-A *leftover* is a fancy or choice orange that was juiced on any day, or is in storage at the end. It *could have served* a missed order if it has the buyer's grade, is inside their size range, and one of the order's days falls from the day it was picked to `shelf_days` days later. If `storage_size` is 0, only the day it was picked counts. For that order, its cause is `not_stored` if it was juiced before the order's first day, `left_in_storage` if it never was, and otherwise the reason it was juiced.
+A *leftover* is a fancy or choice orange that was juiced on any day, or is in storage at the end. It *could have served* a missed order if it has the buyer's grade, is inside their size range, and one of the order's days falls from the day it was picked to `shelf_days` days later. If `storage_size` is 0, only the day it was picked counts. For that order, its cause is `left_in_storage` if it was in storage when the order's last day ended, whatever became of it later. Otherwise it's `not_stored` if it was juiced before the order's first day, or else the reason it was juiced.
 
 **A debrief ignores the crew, the outlets and how full the storage was.** So it may count fruit as lost that no plan could have packed or stored.
 
 - `earnings` is the game's, and `earned_from` splits it into `cartons`, `bonuses` and `juice`. `forgone` is what the missed orders would still have paid.
 - `oranges` splits all that was `picked` into `packed`, `cull`, `lost` and `surplus`. `lost` is the most leftovers that the missed orders could have used between them, in whole cartons or not. Each serves at most one order, and an order uses no more than it ended the season short of.
 - `losses` gives each cause that lost something, with advice, largest first. Causes rank as in a report, then `left_in_storage` and `not_stored`. A cause's `lost` is what it adds to the most that the orders could have used under the causes before it.
-- `missed` has each missed order, the cartons that it was `short`, and its `forgone`. Its `fruit` counts all the leftovers that could have served it, even those that another order could have used, by the day they were juiced and their cause. Those left in storage have the last day.
+- `missed` has each missed order, the cartons that it was `short`, and its `forgone`. Its `fruit` counts all the leftovers that could have served it, even those that another order could have used, by the day they were juiced and their cause. Those left in storage have the order's last day.
 - `within_reach` is what that order alone could have paid for its `fruit`: whole cartons up to `short`, and the bonus if that fills it. If it's less than `forgone`, too few leftovers were in the buyer's size range, because the harvest was short or other orders got the fruit. The buyer's allowance for off-size fruit might still have let you fill the order.
 
 The largest seasons take about half a second each, and longer when several are asked for at once.

@@ -66,7 +66,7 @@ table advice_for(cause: Cause) -> Str {
   :spoiled           => "Fruit spoiled in storage. Pack stored fruit for its order before its shelf days run out."
   :outlet_closed     => "Outlets closed while other orders needed their fruit. Put an outlet for another order behind them."
   :no_outlet         => "No outlet was set for fruit that an order needed. Each day, give every open order an outlet for its sizes."
-  :left_in_storage   => "The season ended with fruit in storage, where it earns nothing. Pack it before its orders close."
+  :left_in_storage   => "Fruit was still in storage when its order closed. Pack it by the order's last day."
   :not_stored        => "Fruit was juiced before the orders that needed it opened. Look ahead to upcoming orders, and store their sizes."
 }
 

@@ -53,12 +53,14 @@ fn Leftover.cause_for(self, order: Order, equipment: Equipment) -> Cause? {
   is_in_time = @picked <= order.last_day and order.first_day <= @picked + nights
   prove if is_in_time { @keeps_until(max(@picked, order.first_day), equipment) }
   if not (fits and is_in_time) { return none }
-  if @fate is not :left_in_storage and @day < order.first_day { :not_stored } else { @fate }
+  if @fate is :left_in_storage or @day > order.last_day { return :left_in_storage }
+  if @day < order.first_day { :not_stored } else { @fate }
 }
 
 pub data FruitCount { day: Int, cause: Cause, oranges: Size }
 
-// Counts all the leftovers that could have served an order, by day and then by rank.
+// Counts all the leftovers that could have served an order, by day and then by rank. Those that
+// were still in storage when it closed have its last day.
 pub fn fruit_for(order: Order, leftovers: [Leftover], equipment: Equipment) -> List<FruitCount> {
   causes = Cause.all.size
   var counts = List.filled_by(max_days * causes, at => {
@@ -67,7 +69,8 @@ pub fn fruit_for(order: Order, leftovers: [Leftover], equipment: Equipment) -> L
 
   for leftover in leftovers {
     cause = leftover.cause_for(order, equipment) else continue
-    counts[(leftover.day - 1) * causes + Int(cause)].oranges += 1
+    day = min(leftover.day, order.last_day)
+    counts[(day - 1) * causes + Int(cause)].oranges += 1
   }
 
   counts.filter(count => count.oranges > 0)

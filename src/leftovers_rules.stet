@@ -38,8 +38,13 @@ spec fn Leftover.keeps_until(self, day: Int, equipment: Equipment) -> Bool {
 }
 
 spec fn Leftover.why_missed(self, order: Order) -> Cause {
-  if @fate is :left_in_storage { return :left_in_storage }
+  if @was_in_storage_after(order.last_day) { return :left_in_storage }
   if @day < order.first_day { :not_stored } else { @fate }
+}
+
+// From the day that it's picked, a leftover is stored every night until it's juiced.
+spec fn Leftover.was_in_storage_after(self, day: Day) -> Bool {
+  @picked <= day and (@fate is :left_in_storage or day < @day)
 }
 
 // It could have served the order, under one of the first `ranks` causes.
