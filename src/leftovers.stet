@@ -79,22 +79,29 @@ pub fn fruit_for(order: Order, leftovers: [Leftover], equipment: Equipment) -> L
 // An order, and how many oranges it ended the shift or the season short of.
 pub data Shortfall { order: Order, oranges: Size }
 
-// Returns what each cause lost, by rank. That's how many more leftovers the orders could have used
-// between them with this cause than with just the earlier ones.
-pub fn lost_by_rank(leftovers: [Leftover], unmet: [Shortfall], equipment: Equipment) -> List<Size> {
-  claim result.size == Cause.all.size
+// Returns what each of the first `causes` causes lost, by rank. That's how many more leftovers the
+// orders could have used between them with this cause than with just the earlier ones.
+pub fn lost_by_rank(
+  leftovers: [Leftover],
+  unmet: [Shortfall],
+  equipment: Equipment,
+  causes: Size,
+) -> List<Size> {
+  require causes <= Cause.all.size
+  claim result.size == causes
   claim result.sum() <= leftovers.size
   claim every ranks in 1..=result.size {
     is_most_usable(result[..ranks].sum(), leftovers, unmet, equipment, ranks)
   }
 
   var sharing = Sharing(leftovers.size, wanted: unmet.map(shortfall => shortfall.oranges))
-  var lost = List<Size>()
-  for rank in 0..Cause.all.size {
+  var takers = List.filled(leftovers.size, OrderSet.empty()), lost = List<Size>()
+  for rank in 0..causes {
+    invariant lists_takers(takers, leftovers, unmet, equipment, rank)
     invariant Allotment { orders: unmet, holders: sharing.holders }.fits(leftovers, equipment, rank)
     invariant lost.size == rank and lost.sum() <= leftovers.size
 
-    takers = takers_of(leftovers, unmet, equipment, ranks: rank + 1)
+    add_takers(edit takers, leftovers, unmet, equipment, Cause.all[rank])
     sharing.fill(takers)
     proof filled_sharing_is_best(sharing, takers, leftovers, unmet, equipment, rank + 1)
     lost.push(sharing.used() - lost.sum())
@@ -103,24 +110,32 @@ pub fn lost_by_rank(leftovers: [Leftover], unmet: [Shortfall], equipment: Equipm
   lost
 }
 
-// Returns the orders that each leftover could have served, under the first `ranks` causes.
-fn takers_of(
+// `takers` has the orders that each leftover could have served under the causes before this one.
+fn add_takers(
+  edit takers: List<OrderSet>,
   leftovers: [Leftover],
   unmet: [Shortfall],
   equipment: Equipment,
-  ranks: Int,
-) -> List<OrderSet> {
-  claim lists_takers(result, leftovers, unmet, equipment, ranks)
+  added: Cause,
+) {
+  proved require lists_takers(takers, leftovers, unmet, equipment, rank_of(added))
+  claim lists_takers(takers, leftovers, unmet, equipment, rank_of(added) + 1)
 
   // Many leftovers are alike, so each kind is only tried against the orders once.
-  var known = Map<Leftover, OrderSet>(), takers = List<OrderSet>()
-  for leftover in leftovers {
-    invariant every kind, orders in known { are_takers(orders, kind, unmet, equipment, ranks) }
+  var known = Map<Leftover, OrderSet>()
+  for done, leftover in leftovers {
+    invariant every kind, orders in known {
+      are_takers(orders, kind, unmet, equipment, rank_of(added) + 1)
+    }
 
-    takers.push(known.get_or_insert_by(leftover, () => OrderSet.of(unmet.size, at => {
-      leftover.cause_for(unmet[at].order, equipment) is some(cause) and Int(cause) < ranks
-    })))
+    if not leftover.may_have_cause(added) { continue }
+    takers[done] = known.get_or_insert_by(leftover, () => OrderSet.of(unmet.size, at => {
+      leftover.cause_for(unmet[at].order, equipment) is some(cause) and Int(cause) <= Int(added)
+    }))
   }
+}
 
-  takers
+// The last two causes depend on the order.
+fn Leftover.may_have_cause(self, cause: Cause) -> Bool {
+  cause == @fate or cause is :left_in_storage | :not_stored
 }

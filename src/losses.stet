@@ -51,7 +51,7 @@ pub fn break_down(
   claim result.sum(loss => loss.lost) <= unmet.sum(shortfall => shortfall.oranges)
 
   unpacked = juice.filter_map(juiced => Leftover(juiced.orange, day, try cause_of(juiced.reason)))
-  lost = lost_by_rank(unpacked, unmet, equipment)
+  lost = lost_by_rank(unpacked, unmet, equipment, causes.size)
   var losses = List<Loss>()
   for rank, cause in causes {
     oranges = juice.count(juiced => juiced.reason == cause)
