@@ -1,53 +1,16 @@
-// Plays the largest seasons on the built server, with real sockets and files. It runs in an empty
-// folder, with the program's path in PROGRAM, a free port in PORT, and its address in URL.
+// Plays the largest seasons on the built server, with real sockets and files.
 import exec
 import json { Json }
-import settings
 import tasks
 import unix
 import web
+import ./packhouse { Order, Outlet, Picking, Plan, Saved, sign_in, start, start_game }
 
-data Login is Json { name: Text, password: Text }
-data Session is Json { token: Text }
-data Saved is Json { id: Text }
-data Picking is Json { orchard: Text, oranges: Int }
-data Order is Json { buyer: Text, cartons: Int, first_day: Int = 1, last_day: Int = 30 }
-data Outlet { job: Text, band: Int, order: Int? = none, packers: Int? = none, grade: Text? = none }
-data Plan is Json { boundaries_mm: List<Int>, outlets: List<Outlet> }
 data Totals { from_storage: Int, packed: Int, stored: Int, juiced: Int }
 data Page is Json { items: List<Saved> }
 data Report is Json { oranges: Totals }
 data SeasonTotals { picked: Int, packed: Int, cull: Int, lost: Int, surplus: Int }
 data Debrief is Json { oranges: SeasonTotals }
-
-// Starts the server, and waits until it says that it's ready.
-fn start() -> exec.Child {
-  program = settings.program("PROGRAM") else panic("PROGRAM isn't set")
-  options = exec.Start {
-    output: :pipe,
-    error: :inherit,
-    overrides: exec.any_environment(),
-    settings: [
-      exec.EnvVar { name: "MANAGER_NAME", value: "meg" },
-      exec.EnvVar { name: "MANAGER_PASSWORD", value: "a long password" },
-      exec.EnvVar { name: "STET_MEMORY", value: "128M" },
-    ],
-  }
-
-  :started(server) = exec.start(program, options) else panic("the server didn't start")
-  if Exec.stream(server, :output)?.next() is none { panic("the server didn't start") }
-  server
-}
-
-// `route` is /login or /join.
-fn sign_in(route: Url, name: Str) -> web.Client {
-  url = settings.url("URL") else panic("URL isn't set")
-  var api = web.Client { site: web.site(url) }
-  login = Login { name, password: "a long password" }
-  token = api.post_json<Session>(route, json.encode(login)).token
-  api.auth = web.bearer_from_secret(copy token, url)
-  api
-}
 
 // Has as much of everything as is allowed. Every orange is the same, so that all of them compete
 // for every outlet. `count` of them fill a carton.
@@ -103,10 +66,6 @@ fn add_overlapping_season(api: web.Client) -> Text {
     .put("days", List.filled(30, Picking { orchard: orchard.id, oranges: 10_000 }))
     .put("orders", orders)
   api.post_json<Saved>("/seasons", body.finish()).id
-}
-
-fn start_game(api: web.Client, season: Str) -> Text {
-  api.post_json<Saved>("/games", json.object().put("season", season).finish()).id
 }
 
 // Band 77 is the 76 mm fruit. The last outlet stores what the others leave.
