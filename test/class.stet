@@ -16,6 +16,13 @@ fn debrief_of(player: Player, deadline: MonotonicTime) -> List<u8> {
   }
 }
 
+// The pauses spread the shifts over the first three seconds of the rush.
+fn play_meanwhile(api: web.Client, season: Str) {
+  started = Clock.monotonic()
+  _ = play_class_game(api, season, pause: 100ms)
+  if Clock.monotonic() - started > 10s { panic("the debriefs held up another player's shifts") }
+}
+
 fn main() {
   server = start()
   season = add_class_season(sign_in("/login", "meg"))
@@ -29,7 +36,7 @@ fn main() {
   started = Clock.monotonic()
   (debriefs, _) = tasks.all(
     () => tasks.map(players, player => debrief_of(player, deadline: started + 60s)),
-    () => { _ = play_class_game(latecomer, season, pause: 100ms) },
+    () => play_meanwhile(latecomer, season),
   )
 
   Console.print("The class had its debriefs in {Clock.monotonic() - started}.")
