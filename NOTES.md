@@ -48,6 +48,7 @@
 - A report gives each order's status as it stands the next morning.
 - A report's losses and a debrief are worked out from the saved shifts each time they're read, so they follow today's rules however old the game is.
 - A debrief waits for the last day to be played, even if every order is already filled or missed.
+- Players take turns at large debriefs, and a small one may go ahead of them. A 404 or a 409 doesn't wait for a turn.
 - A player may keep 50 games.
 - From ten minutes after signing in, `DELETE /me` needs my `password`. Without it the answer is 403, even for the only manager.
 - Whoever removes an account, its tokens and password stop working at once. Its games go one by one over the next few seconds, even across a restart, but what a manager defined stays.

@@ -66,7 +66,9 @@ A *leftover* is a fancy or choice orange that was juiced on any day, or is in st
 - `missed` has each missed order, the cartons that it was `short`, and its `forgone`. Its `fruit` counts all the leftovers that could have served it, even those that another order could have used, by the day they were juiced and their cause. Those left in storage have the order's last day.
 - `within_reach` is what that order alone could have paid for its `fruit`: whole cartons up to `short`, and the bonus if that fills it. If it's less than `forgone`, too few leftovers were in the buyer's size range, because the harvest was short or other orders got the fruit. The buyer's allowance for off-size fruit might still have let you fill the order.
 
-The largest seasons take about half a second each, and longer when several are asked for at once.
+A debrief of the largest season takes about a quarter of a second. Large ones are worked out one at a time, so that others can still play, and 100 players who ask at once have theirs in about 15 seconds on two cores. One that has waited 20 seconds, or finds too many waiting, gets 503 with `retry-after`, so ask again then.
+
+**A large debrief needs about 10 MB of free memory.** Once saved games take about two thirds of the limit, it gets that 503 every time, even alone, until games are deleted or `STET_MEMORY` is raised. In 128 MB there's room for 1,500 games that each store 5,000 oranges, and refusals begin at about 2,100. Shifts and small debriefs go on a little longer.
 
 ## Routes
 

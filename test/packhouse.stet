@@ -14,7 +14,15 @@ pub data Picking { orchard: Text, oranges: Int }
 pub Picking is Json
 pub data Order { buyer: Text, cartons: Int, first_day: Int = 1, last_day: Int = 30 }
 pub Order is Json
-pub data Outlet { job: Text, band: Int, order: Int? = none, packers: Int? = none, grade: Text? = none }
+
+pub data Outlet {
+  job: Text,
+  band: Int,
+  order: Int? = none,
+  packers: Int? = none,
+  grade: Text? = none,
+}
+
 pub data Plan { boundaries_mm: List<Int>, outlets: List<Outlet> }
 pub Plan is Json
 
@@ -99,8 +107,12 @@ pub fn play_class_game(api: web.Client, season: Str, pause: Duration = 0s) -> Te
 
 // A busy server has to answer, or else say when to ask again.
 pub fn response_to(api: web.Client, path: Url) -> web.Response {
-  :response(response) = api.send(path, web.Request { timeout: 60s }) else panic("the server didn't answer")
+  :response(response) =
+    api.send(path, web.Request { timeout: 60s }) else panic("the server didn't answer")
   is_deferred = response.status == 503 and response.header("retry-after") is not none
-  if response.status != 200 and not is_deferred { panic("a busy server answered {response.status}") }
+  if response.status != 200 and not is_deferred {
+    panic("a busy server answered {response.status}")
+  }
+
   response
 }
