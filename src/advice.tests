@@ -26,6 +26,23 @@ test "the debrief's advice on overflow doesn't send a player to a storing outlet
     == "Fruit was still in storage when its order closed. Pack it by the order's last day."
 }
 
+test "the advice on part cartons covers an order that was filled" {
+  season = Season {
+    ..season_of([picking(28, 75)], List.filled(2, order_for(1, (1, 1)))),
+    equipment: Equipment { table_size: 1, packing_ticks: 3 },
+  }
+
+  played = play_plans(season, [packing_at(3)])
+  report = played.report(1)
+  expect report.oranges.packed == 10 and report.earned == 10.36
+  expect report.losses.map(loss => (loss.cause, loss.lost, loss.surplus)) == [(:part_carton, 10, 8)]
+  expect played.debrief.losses.map(loss => (loss.cause, loss.lost)) == [(:part_carton, 10)]
+
+  ending = " If the order was filled, fruit was left at its other outlets, so finish an order at "
+    + "one outlet."
+  for advice in played.advice() { expect advice.ends_with(ending) }
+}
+
 // All the advice in a one-day game's report and debrief.
 fn Played.advice(self) -> List<Text> {
   @report(1).losses.map(loss => loss.advice) + @debrief.losses.map(loss => loss.advice)
