@@ -79,3 +79,27 @@ test "no advice names a storing outlet without a warning, in a game where one wo
 
   expect costly > 0
 }
+
+fn Played.has_part_cartons(self) -> Bool {
+  @shifts[0].outcome.juice.any(juiced => juiced.reason is :part_carton)
+}
+
+test "no advice just asks for more fruit when the order was filled, and one outlet would waste none" {
+  var wasteful = 0
+  for seed in 0..300 {
+    var rng = random.new(seed)
+    (season, outlets) = (random_day(edit rng), rng.between(1, 4))
+    played = play_plans(season, [packing_at(outlets)])
+    if played.report(1).orders[0].status is not :filled or not played.has_part_cartons() {
+      continue
+    }
+
+    wasteful += 1
+    expect outlets > 1
+    for advice in played.advice() {
+      if advice.contains("enough fruit") { expect advice.contains("finish an order at one outlet") }
+    }
+  }
+
+  expect wasteful > 0
+}
