@@ -61,7 +61,7 @@ pub data SeasonLoss { cause: Cause, lost: Size, advice: Text }
 
 table advice_for(cause: Cause) -> Str {
   :failed_inspection => "Cartons had too much off-size fruit. Keep each band close to its buyer's range."
-  :part_carton       => "Shifts ended with part-filled cartons. Send each order enough fruit to finish its last carton, or store its fruit until it fills one."
+  :part_carton       => "Shifts ended with part-filled cartons. Send each order enough fruit to finish its last carton, or store its fruit until it fills one. If the order was filled, fruit was left at its other outlets, so finish an order at one outlet."
   :overflow          => "Tables were full on every lap. Put any spare packers on the orders that end soonest. A storing outlet behind them takes the fruit that would have gone around again, so they may pack less."
   :spoiled           => "Fruit spoiled in storage. Pack stored fruit for its order before its shelf days run out."
   :outlet_closed     => "Outlets closed while other orders needed their fruit. Put an outlet for another order behind them."

@@ -25,7 +25,7 @@ const causes: [JuiceReason; 6] = [
 
 table advice_for(cause: JuiceReason) -> Str {
   :failed_inspection => "Cartons had too much off-size fruit. Move the boundaries toward the buyer's range."
-  :part_carton       => "Cartons weren't full when the shift ended. An order's part cartons are combined, so send it enough fruit to finish the last."
+  :part_carton       => "Cartons weren't full when the shift ended. An order's part cartons are combined, so send it enough fruit to finish the last. If the order was filled, fruit was left at its other outlets, so finish an order at one outlet."
   :overflow          => "Tables were full on every lap. Move packers to the outlets that turned fruit away."
   :spoiled           => "Fruit was stored for too long. Store only what an order will soon take."
   :outlet_closed     => "Its outlets had filled their orders or the storage. Put another outlet behind them."
