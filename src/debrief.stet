@@ -174,8 +174,11 @@ fn missed_orders(
     result.sum(order => order.forgone.units) + worth_of(orders, shipped) == full_pay(orders)
   }
 
+  claim every shown in result { shown.blames_no_later_day(orders) }
+
   var missed = List<MissedOrder>()
   for at, order in orders {
+    invariant every shown in missed { shown.blames_no_later_day(orders) }
     invariant if every done in 0..at { shipped[done] <= orders[done].cartons } {
       missed.sum(done => done.forgone.units) + worth_of(orders[..at], shipped)
         == full_pay(orders[..at])

@@ -62,12 +62,19 @@ pub data FruitCount { day: Int, cause: Cause, oranges: Size }
 // Counts all the leftovers that could have served an order, by day and then by rank. Those that
 // were still in storage when it closed have its last day.
 pub fn fruit_for(order: Order, leftovers: [Leftover], equipment: Equipment) -> List<FruitCount> {
+  claim every count in result { count.day <= order.last_day }
+
   causes = Cause.all.size
   var counts = List.filled_by(max_days * causes, at => {
     FruitCount { day: at / causes + 1, cause: Cause.all[at % causes], oranges: 0 }
   })
 
   for leftover in leftovers {
+    invariant counts.size == max_days * causes
+    invariant every at, count in counts {
+      count.day == at / causes + 1 and (count.oranges == 0 or count.day <= order.last_day)
+    }
+
     cause = leftover.cause_for(order, equipment) else continue
     day = min(leftover.day, order.last_day)
     counts[(day - 1) * causes + Int(cause)].oranges += 1

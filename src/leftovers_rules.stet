@@ -33,7 +33,7 @@ spec fn Leftover.could_serve(self, order: Order, equipment: Equipment) -> Bool {
     and any day in Int(order.first_day)..=order.last_day { @keeps_until(day, equipment) }
 }
 
-spec fn Leftover.keeps_until(self, day: Int, equipment: Equipment) -> Bool {
+pub spec fn Leftover.keeps_until(self, day: Int, equipment: Equipment) -> Bool {
   day == @picked or equipment.storage_size > 0 and @picked < day <= @picked + equipment.shelf_days
 }
 
@@ -48,9 +48,16 @@ spec fn Leftover.was_in_storage_after(self, day: Day) -> Bool {
 }
 
 // It could have served the order, under one of the first `ranks` causes.
-spec fn Leftover.serves(self, order: Order, equipment: Equipment, ranks: Int) -> Bool {
+pub spec fn Leftover.serves(self, order: Order, equipment: Equipment, ranks: Int) -> Bool {
   opaque
   @could_serve(order, equipment) and rank_of(@why_missed(order)) < ranks
+}
+
+// An order that's short could have used it, whatever the cause.
+pub spec fn Leftover.is_wanted(self, unmet: [Shortfall], equipment: Equipment) -> Bool {
+  any shortfall in unmet {
+    shortfall.oranges > 0 and @could_serve(shortfall.order, equipment)
+  }
 }
 
 // A way to share out the leftovers. It may list the orders in any way, and gives each leftover to

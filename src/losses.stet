@@ -3,7 +3,10 @@ part losses_rules
 
 import json { Json }
 import ./fruit { Day }
-import ./leftovers { Leftover, Shortfall, cause_of, is_most_usable, leftovers_in, lost_by_rank }
+import ./leftovers {
+  Leftover, Shortfall, cause_of, is_most_usable, left_over, leftovers_in, lost_by_rank,
+  most_usable_is_limited,
+}
 import ./line { JuiceReason, Juiced }
 import ./market { Order }
 import ./plan { Equipment }
@@ -45,15 +48,27 @@ pub fn break_down(
   claim every at in 1..result.size { result[at - 1].lost >= result[at].lost }
 
   // Each good orange in the juice is counted once, and a player is never blamed for more than the
-  // orders were short of.
+  // orders were short of, or could have used.
   claim result.sum(loss => loss.lost + loss.surplus)
     == juice.count(juiced => juiced.reason is not :cull)
   claim result.sum(loss => loss.lost) <= unmet.sum(shortfall => shortfall.oranges)
+  claim result.sum(loss => loss.lost)
+    <= leftovers_in(juice, day).count(leftover => leftover.is_wanted(unmet, equipment))
 
   unpacked = juice.filter_map(juiced => Leftover(juiced.orange, day, try cause_of(juiced.reason)))
+  prove unpacked == leftovers_in(juice, day)
   lost = lost_by_rank(unpacked, unmet, equipment, causes.size)
   var losses = List<Loss>()
   for rank, cause in causes {
+    invariant lists_causes(losses, juice, rank)
+    invariant every ranks in 1..=causes.size {
+      lost_to(losses, ranks) == lost[..min(ranks, rank)].sum()
+    }
+
+    invariant losses.sum(loss => loss.lost + loss.surplus)
+      == juice.count(juiced => rank_of(juiced.reason) < rank)
+
+    prove rank_of(cause) == rank
     oranges = juice.count(juiced => juiced.reason == cause)
     loss = Loss {
       cause,
@@ -65,5 +80,9 @@ pub fn break_down(
     if oranges > 0 { losses.push(loss) }
   }
 
-  losses.sorted_by(loss => -loss.lost)
+  spec by_cause = losses
+  losses.sort_by(loss => -loss.lost)
+  proof reordering_losses(by_cause, losses, juice, day, unmet, equipment)
+  proof most_usable_is_limited(lost.sum(), unpacked, unmet, equipment, causes.size)
+  losses
 }

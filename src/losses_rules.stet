@@ -47,6 +47,34 @@ spec fn lost_to(losses: [Loss], ranks: Int) -> Int {
   losses.sum(loss => if rank_of(loss.cause) < ranks { Int(loss.lost) } else { 0 })
 }
 
+// `is_most_usable` is a debrief's term too. This is what it comes to for one shift's juice, and an
+// order that's open that day. Without storage, all of a shift's fruit is that day's.
+pub proof fn juice_serves_orders_that_opened_in_time(
+  juiced: Juiced,
+  day: Day,
+  order: Order,
+  equipment: Equipment,
+  ranks: Int,
+) {
+  (orange, carton) = (juiced.orange, order.buyer.carton)
+
+  require order.first_day <= day <= order.last_day
+  require orange.day == day or orange.day < day and equipment.storage_size > 0
+
+  claim if cause_of(juiced.reason) is some(cause) {
+    left_over(orange, day, cause).serves(order, equipment, ranks)
+      == (orange.grade == carton.grade
+        and carton.min_mm <= orange.mm <= carton.max_mm
+        and order.first_day <= orange.day + equipment.shelf_days
+        and rank_of(juiced.reason) < ranks)
+  }
+
+  if cause_of(juiced.reason) is some(cause)
+      and order.first_day <= orange.day + equipment.shelf_days {
+    prove left_over(orange, day, cause).keeps_until(max(orange.day, order.first_day), equipment)
+  }
+}
+
 // The way that the orders are listed never changes a cause's lost or surplus.
 pub proof fn listing_of_orders_is_ignored(
   juice: [Juiced],
@@ -82,6 +110,19 @@ pub proof fn listing_of_orders_is_ignored(
       ranks,
     )
   }
+}
+
+// The rest is the proof.
+proof fn reordering_losses(
+  losses: [Loss],
+  reordered: [Loss],
+  juice: [Juiced],
+  day: Day,
+  unmet: [Shortfall],
+  equipment: Equipment,
+) {
+  require explain(losses, juice, day, unmet, equipment), is_permutation(reordered, losses)
+  claim explain(reordered, juice, day, unmet, equipment)
 }
 
 proof fn lost_to_one_cause(losses: [Loss], loss: Loss) {

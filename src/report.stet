@@ -3,8 +3,8 @@ import format
 import json { Json }
 import ./fruit { Day, Grade, Orange }
 import ./game { Earnings, Shift }
-import ./leftovers { Shortfall }
-import ./line { Outcome, OutletTally }
+import ./leftovers { Shortfall, leftovers_in }
+import ./line { Juiced, Outcome, OutletTally }
 import ./losses { Loss }
 import ./market { Money, Order, OrderStatus }
 import ./numbering { numbered }
@@ -72,6 +72,7 @@ pub fn Report.new(season: Season, day: Day, shift: Shift) -> Report {
   outcome = shift.outcome
   breakdown =
     losses.break_down(outcome.juice, day, shortfalls(season.orders, day, shift), season.equipment)
+  proof wanted_fruit_could_have_shipped(outcome.juice, season, day, shift.shipped)
   Report {
     day,
     plan: shift.plan,
@@ -109,6 +110,21 @@ spec fn could_have_shipped(orange: Orange, season: Season, day: Day) -> Bool {
       and orange.grade == carton.grade
       and carton.min_mm <= orange.mm <= carton.max_mm
       and order.first_day <= orange.day + season.equipment.shelf_days
+  }
+}
+
+proof fn wanted_fruit_could_have_shipped(
+  juice: [Juiced],
+  season: Season,
+  day: Day,
+  shipped: [Size],
+) {
+  unmet = unmet_on(day, season.orders, shipped)
+  claim leftovers_in(juice, day).count(leftover => leftover.is_wanted(unmet, season.equipment))
+    <= juice.count(juiced => could_have_shipped(juiced.orange, season, day))
+
+  if juice.size > 0 {
+    wanted_fruit_could_have_shipped(juice[..juice.size - 1], season, day, shipped)
   }
 }
 

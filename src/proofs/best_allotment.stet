@@ -163,3 +163,44 @@ proof fn held_by_chosen(holders: [u8?], chosen: [Bool]) {
         + if chosen[last] { count_held(holders, last) } else { 0 }
   }
 }
+
+// The limits of two cuts: one has no leftovers, and the other has all that are wanted.
+pub proof fn most_usable_is_limited(
+  count: Int,
+  leftovers: [Leftover],
+  unmet: [Shortfall],
+  equipment: Equipment,
+  ranks: Int,
+) {
+  require is_most_usable(count, leftovers, unmet, equipment, ranks)
+  claim count <= unmet.sum(shortfall => shortfall.oranges)
+  claim count <= leftovers.count(leftover => leftover.is_wanted(unmet, equipment))
+
+  empty = leftovers.map(_ => false)
+  most_usable_is_within_limit(count, empty, leftovers, unmet, equipment, ranks)
+  wanted = leftovers.map(leftover => leftover.is_wanted(unmet, equipment))
+  most_usable_is_within_limit(count, wanted, leftovers, unmet, equipment, ranks)
+  prove every shortfall in unmet {
+    shortfall_outside(wanted, shortfall, leftovers, equipment, ranks) == 0
+  }
+}
+
+proof fn most_usable_is_within_limit(
+  count: Int,
+  cut: [Bool],
+  leftovers: [Leftover],
+  unmet: [Shortfall],
+  equipment: Equipment,
+  ranks: Int,
+) {
+  require cut.size == leftovers.size, is_most_usable(count, leftovers, unmet, equipment, ranks)
+  claim count <= limit_of(cut, leftovers, unmet, equipment, ranks)
+
+  prove every way: Allotment {
+    if is_permutation(way.orders, unmet) and way.fits(leftovers, equipment, ranks) {
+      way.used() <= limit_of(cut, leftovers, unmet, equipment, ranks)
+    }
+  } by {
+    no_allotment_passes_a_limit(cut, way, leftovers, equipment, ranks)
+  }
+}
