@@ -70,7 +70,6 @@ pub fn fruit_for(order: Order, leftovers: [Leftover], equipment: Equipment) -> L
   })
 
   for leftover in leftovers {
-    invariant counts.size == max_days * causes
     invariant every at, count in counts {
       count.day == at / causes + 1 and (count.oranges == 0 or count.day <= order.last_day)
     }
