@@ -1,8 +1,5 @@
 # Notes
 
-## Open question
-- What should happen to a combined carton that passes inspection when its order is already filled? The ticket says that every one that passes ships, but that would break rule 4. So it doesn't ship, and its oranges go to juice as `part_carton`, as they did before. One that fails is `failed_inspection` whether or not the order is filled, as the ticket says.
-
 ## What must always hold
 1. Every orange ends up in exactly one carton, in storage or in the juice bin.
 2. A carton ships only with the exact count and grade its buyer asked for.
@@ -30,11 +27,12 @@
 - A day is a day of the harvest, and a player may play the next one at once.
 - A buyer gives a size range, and how many oranges in a carton may fall outside it. A carton with more goes to juice.
 - Fruit gets into storage only by an outlet that the player sets. What's left of an order's part cartons once they're combined goes to juice.
+- A combined carton that fails inspection is `failed_inspection`, whether or not its order is filled.
 - In a shift's list of juice, combined cartons that failed follow the overflow. The `part_carton` oranges come last, by outlet and then as they landed.
 - A shift that was played before part cartons were combined keeps its result. Every later shift combines, even in the same game.
 - Anyone who can reach the service may join, a removed player too, and accounts aren't limited.
 - One server is one packhouse, whose managers share everything.
-- A player may replay a season whose fruit they've seen, and delete a poor game, so the standings aren't an exam.
+- A player may replay a season whose fruit they've seen, and delete a poor game, so the standings aren't an exam. They may mix games from before and after combining, and names may look alike.
 - A season keeps its orchards and buyers as they were when it was made. It can't be edited, and can be deleted only while it has no games.
 - Any seed is accepted, and not even a manager can read one back.
 - Sampled oranges are part of the day's fruit, and run with it. Oranges are 20 to 200 mm.
@@ -44,7 +42,7 @@
 - An outlet's packers work together on one orange at a time, and it keeps its place on the table until it's packed.
 - Fruit that matches no outlet, or only closed ones, goes straight to juice and doesn't go around.
 - Fruit that's in storage when the season ends stays there, and earns nothing.
-- In a report, fruit that only a later day's order could have used is surplus, though the debrief may count it as lost. In both, fruit that only a buyer's allowance for off-size fruit would have let in is surplus.
+- In a report, fruit that only a later day's order could have used is surplus, though the debrief may count it as lost. In both, fruit that only a buyer's allowance for off-size fruit would have let in is surplus, and it adds nothing to `within_reach`.
 - A report gives each order's status as it stands the next morning.
 - A report's losses and a debrief are worked out from the saved shifts each time they're read, so they follow today's rules however old the game is.
 - A debrief waits for the last day to be played, even if every order is already filled or missed.

@@ -48,6 +48,8 @@ This needs curl and jq. [demo/season.sh](demo/season.sh) sets up a five-day seas
 
 A report splits the juice into `cull`, `lost` and `surplus`. `lost` is the most good oranges in the juice that the day's short orders could have used between them. An orange serves at most one order, whose grade and size range it has to fit, and an order uses no more than it ended the shift short of. The order's first day has to be at most `shelf_days` days after the orange was picked, so spoiled fruit isn't lost to an order that opened too late for it. The other good oranges are `surplus`.
 
+**A report ignores the crew's limit, and never counts stored fruit as lost.** So it may count overflow that no plan could have packed, and storing fruit can lower `lost` and your pay together.
+
 `losses` gives the causes with advice, costliest first, and `outlets` and `bands` show where to look. Fruit that came closest to shipping is counted first: `failed_inspection`, `part_carton`, `overflow`, `spoiled`, `outlet_closed`, then `no_outlet`. A cause's `lost` is what its fruit adds to the most that the orders could have used of the causes before it.
 
 ## Debrief a season
@@ -109,11 +111,12 @@ The proofs cover the answers that the game works out. That it always reaches one
 - **No harm.** The storage is never overfilled. Cull and spoiled fruit are never packed or stored. No orange is juiced for want of room while an outlet could have stored it.
 - **Plans.** A plan is accepted if, and only if, it's for the season's next day, its boundaries rise, it fits the outlets and the crew, and it names only bands that exist and orders that are open. Each orange is then in exactly one band. A refused plan leaves the game as it was. If it's for the wrong day, the player is told which day is next, or that the season is over.
 - **Earnings.** A shift earns each carton's price, the bonus of each order that it filled, and the price of its juice. Nothing is paid for twice, and earnings never fall. A report shows its shift's plan and earnings.
-- **Losses.** `lost` is exactly the most juiced fruit that the day's short orders could have shared, going by grade and size, and it's split among the causes as described above. Listing the orders differently changes no cause's `lost` or `surplus`. `cull`, `lost` and `surplus` add up to the juice.
+- **Losses.** `lost` is exactly the most juiced fruit that the day's short orders could have shared, going by grade, size and age, and it's split among the causes as described above. Fruit is never lost to an order that opened after it could last be packed. Listing the orders differently changes no cause's `lost` or `surplus`. `cull`, `lost` and `surplus` add up to the juice.
 
 ### Proved of a debrief
 
 - **Losses.** `lost` is exactly the most leftovers that the missed orders could have shared, and it's split among the causes as described above. Listing the orders differently doesn't change it.
+- **Days.** A missed order's `fruit` never names a day after the order closed. In `losses`, fruit that was in storage then counts for that order only as `left_in_storage`.
 - **Oranges.** `packed`, `cull`, `lost` and `surplus` add up to all that was picked, and the last two add up to the leftovers.
 - **Pay.** What the cartons and bonuses earned, plus `forgone`, is what filling every order would have paid. `earned_from` adds up to `earnings`.
 
@@ -148,7 +151,9 @@ Every change to the data is checked for who made it, that it edits no season or 
 - That no reply to a player depends on a season's secrets, or on another player's starting a game or playing a shift. Each test runs the server in two worlds, and compares the replies.
 - How fruit is grown, a report's figures for oranges, orders, outlets and bands, the standings, and the JSON. A plan that has been read and accepted is proved to be the one that's played and saved, but reading it is only tested.
 - That the right saved shifts are fetched when you ask for a report, its oranges or a debrief.
-- A debrief's list of `missed` orders, the order of its `losses`, that it waits for the last day, and that it takes under two seconds when asked for alone.
+- The rest of a debrief's list of `missed` orders, the order of its `losses`, that it waits for the last day, and that it takes under two seconds when asked for alone.
+- That a class of 100 gets its large debriefs within a minute while another player plays, and that a crowd or a full memory gets 503 and never 500. Scripts try both on the built server, with two cores and 128 MB.
+- The advice on `overflow` and `part_carton`, which is compared with what happens in random games. The rest isn't checked.
 - Races, crashes and disk faults.
 
 The line, the losses, the debrief and the accounts are also tested against separate, plain models.
