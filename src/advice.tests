@@ -1,13 +1,14 @@
 // Plays the games that the advice is about, and checks that it's true of them.
 import random
-import ./fixtures { pack, store_at }
+import ./fixtures { pack, picking, store_at }
 import ./plan { Equipment, Plan }
-import ./sample_games { Played, idle, order_for, packing, picking, play_plans, season_of }
+import ./sample_games {
+  Played, debrief_losses, idle, order_for, packing, play_plans, report_losses, season_of,
+}
 import ./season { Season }
 
 test "the debrief's advice on overflow doesn't send a player to a storing outlet that costs pay" {
-  orders = [order_for(10, (1, 1))]
-  season = Season { ..season_of([picking(100, 75)], orders), equipment: Equipment { packers: 1 } }
+  season = season_of([picking(100)], [order_for(10)], Equipment { packers: 1 })
   packed = play_plans(season, [packing])
   stored = play_plans(season, [Plan { ..idle, outlets: [pack(1, 1), store_at(1, :fancy)] }])
   expect packed.report(1).earned == 51
@@ -20,23 +21,19 @@ test "the debrief's advice on overflow doesn't send a player to a storing outlet
       + "storing outlet behind them takes the fruit that would have gone around again, so they may "
       + "pack less."
 
-  expect stored.debrief.losses.map(it => (it.cause, it.lost))
-    == [(:left_in_storage, 82), (:part_carton, 8)]
+  expect debrief_losses(stored.debrief) == [(:left_in_storage, 82), (:part_carton, 8)]
   expect stored.debrief.losses[0].advice
     == "Fruit was still in storage when its order closed. Pack it by the order's last day."
 }
 
 test "the advice on part cartons covers an order that was filled" {
-  season = Season {
-    ..season_of([picking(28, 75)], List.filled(2, order_for(1, (1, 1)))),
-    equipment: Equipment { table_size: 1, packing_ticks: 3 },
-  }
-
+  equipment = Equipment { table_size: 1, packing_ticks: 3 }
+  season = season_of([picking(28)], List.filled(2, order_for(1)), equipment)
   played = play_plans(season, [packing_at(3)])
   report = played.report(1)
   expect report.oranges.packed == 10 and report.earned == 10.36
-  expect report.losses.map(loss => (loss.cause, loss.lost, loss.surplus)) == [(:part_carton, 10, 8)]
-  expect played.debrief.losses.map(loss => (loss.cause, loss.lost)) == [(:part_carton, 10)]
+  expect report_losses(report) == [(:part_carton, 10, 8)]
+  expect debrief_losses(played.debrief) == [(:part_carton, 10)]
 
   ending = " If the order was filled, fruit was left at its other outlets, so finish an order at "
     + "one outlet."
@@ -56,8 +53,8 @@ fn random_day(edit rng: random.Rng) -> Season {
     max_laps: rng.between(1, 3),
   }
 
-  orders = List.filled_by(2, _ => order_for(rng.between(1, 10), (1, 1)))
-  Season { ..season_of([picking(rng.between(1, 150), 75)], orders), equipment }
+  orders = List.filled_by(2, _ => order_for(rng.between(1, 10)))
+  season_of([picking(rng.between(1, 150))], orders, equipment)
 }
 
 fn packing_at(outlets: Size) -> Plan { Plan { ..idle, outlets: List.filled(outlets, pack(1, 1)) } }

@@ -1,5 +1,6 @@
-// Values that several modules' tests start from.
-import ./fruit { GoodGrade, Grade, Orange, Orchard }
+// Values that several modules' tests start from. sample_games.tests builds other seasons, and plays
+// them.
+import ./fruit { CropSize, GoodGrade, Grade, MeanSize, Orange, Orchard }
 import ./market { Buyer, CartonSpec, Order }
 import ./plan { Equipment, Outlet, PackerCount, Packing, Plan, Storing }
 import ./season { Picking, Season }
@@ -11,6 +12,19 @@ pub const river_block = Orchard {
   drift_mm: 4,
   fancy_percent: 60,
   choice_percent: 30,
+}
+
+pub const all_fancy = Orchard {
+  name: "All fancy",
+  mean_mm: 75,
+  spread_mm: 6,
+  fancy_percent: 100,
+  choice_percent: 0,
+}
+
+// The fruit is all fancy, and all of one size.
+pub fn picking(oranges: CropSize, mm: MeanSize = 75) -> Picking {
+  Picking { orchard: Orchard { ..all_fancy, mean_mm: mm, spread_mm: 0 }, oranges }
 }
 
 pub const three_fancy = CartonSpec { grade: :fancy, count: 3, min_mm: 70, max_mm: 79 }
@@ -49,16 +63,5 @@ pub const short_season = Season {
 // Band 2 is the grocer's size range.
 pub fn plan_of(take outlets: List<Outlet>) -> Plan { Plan { boundaries_mm: [70, 80], outlets } }
 
-const flawless = Orchard {
-  ..river_block,
-  spread_mm: 0,
-  drift_mm: 0,
-  fancy_percent: 100,
-  choice_percent: 0,
-}
-
 // Each day has five and a half cartons of just what the grocer wants.
-pub const even_season = Season {
-  ..short_season,
-  days: List.filled(3, Picking { orchard: flawless, oranges: 55 }),
-}
+pub const even_season = Season { ..short_season, days: List.filled(3, picking(55, mm: 76)) }

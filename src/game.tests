@@ -1,8 +1,8 @@
-import ./fixtures { even_season, pack, plan_of, store_at }
+import ./fixtures { even_season, pack, picking, plan_of, store_at }
 import ./line { Juiced, OutletTally }
 import ./plan { Equipment }
 import ./report { Report }
-import ./season { Picking }
+import ./sample_games { order_for, report_losses, season_of }
 
 test "an order is filled over two days, and its bonus is paid once" {
   var game = Game(even_season)
@@ -39,14 +39,8 @@ test "storing an orange again doesn't make it fresh" {
 }
 
 test "a shift from before part cartons were combined keeps its result, and the next combines" {
-  var season = Season {
-    ..even_season,
-    equipment: Equipment { table_size: 1, packing_ticks: 2 },
-    days: List.filled(2, Picking { ..even_season.days[0], oranges: 16 }),
-  }
-
-  season.orders = [Order { ..season.orders[0], cartons: 5, bonus: 0 }]
-  season.orders[0].buyer.carton_price = 10
+  equipment = Equipment { table_size: 1, packing_ticks: 2 }
+  season = season_of(List.filled(2, picking(16)), [order_for(5, (1, 2))], equipment)
   turns = plan_of([pack(2, 1), pack(2, 1)])
 
   // This is the game and its first shift, as they were saved then.
@@ -65,7 +59,7 @@ test "a shift from before part cartons were combined keeps its result, and the n
 
   first = Report(season, 1, saved)
   expect first.earned == 0.32
-  expect first.losses.map(loss => (loss.cause, loss.lost)) == [(:part_carton, 16)]
+  expect report_losses(first) == [(:part_carton, 16, 0)]
   expect game.play(season, 2, turns).outcome.cartons.size == 1 and game.earnings == 10.44
 }
 

@@ -1,10 +1,10 @@
-import ./fixtures { even_season, pack, plan_of, short_season, store_at }
-import ./fruit { CropSize, GoodGrade, Millimetres, Orchard }
+import ./fixtures { all_fancy, even_season, pack, picking, plan_of, short_season, store_at }
+import ./fruit { CropSize }
 import ./game { Game }
-import ./market { Buyer, CartonSpec, Order, OrderSize }
 import ./plan { Equipment, Outlet }
 import ./sample_games {
-  cull_day, hoarded_demo, packing, picking, play_plans, season_keeping, storing,
+  cull_day, hoarded_demo, idle, listed_each_way, order_for, packing, play_plans, report_losses,
+  season_of, storing,
 }
 import ./season { Picking, max_orders }
 
@@ -101,117 +101,80 @@ test "any season can be played through and reported on" (drawn: Season, wish: Pl
   }
 }
 
-const all_fancy = Orchard {
-  name: "All fancy",
-  mean_mm: 75,
-  spread_mm: 6,
-  fancy_percent: 100,
-  choice_percent: 0,
-}
-
-const idle_plan = Plan { boundaries_mm: [], outlets: [] }
-
-// Each carton holds 10 oranges.
-fn order_for(
-  cartons: OrderSize,
-  min_mm: Millimetres,
-  max_mm: Millimetres,
-  grade: GoodGrade = :fancy,
-) -> Order {
-  carton = CartonSpec { grade, count: 10, min_mm, max_mm }
-  buyer = Buyer { name: "Buyer", carton, carton_price: 10 }
-  Order { buyer, cartons, first_day: 1, last_day: 1, bonus: 0 }
-}
-
 fn one_day_report(take orders: List<Order>, plan: Plan, oranges: CropSize = 1_000) -> Report {
-  days: List<Picking> = [Picking { orchard: all_fancy, oranges }]
-  season = Season { ..short_season, seed: 1, days, orders }
-  var game = Game(season)
-  Report(season, 1, game.play(season, 1, plan))
-}
-
-fn Report.loss_figures(self) -> List<(line.JuiceReason, Size, Size)> {
-  @losses.map(loss => (loss.cause, loss.lost, loss.surplus))
-}
-
-// Runs the test once for each way to list the orders.
-fn listed_each_way(take orders: List<Order>) -> List<Order> {
-  for at in 1..orders.size { orders.swap(at, each(0..=at)) }
-  orders
+  play_plans(season_of([Picking { orchard: all_fancy, oranges }], orders), [plan]).report(1)
 }
 
 test "a wide order leaves a narrow one the fruit that it needs" {
-  orders = listed_each_way([order_for(50, 60, 90), order_for(40, 76, 90)])
-  expect one_day_report(orders, idle_plan).loss_figures() == [(:no_outlet, 900, 100)]
+  orders = listed_each_way([order_for(50), order_for(40, mm: (76, 90))])
+  expect report_losses(one_day_report(orders, idle)) == [(:no_outlet, 900, 100)]
 }
 
 test "a narrow order loses no more than the crop held of its sizes" {
-  orders = listed_each_way([order_for(50, 60, 90), order_for(60, 76, 90)])
-  expect one_day_report(orders, idle_plan).loss_figures() == [(:no_outlet, 947, 53)]
+  orders = listed_each_way([order_for(50), order_for(60, mm: (76, 90))])
+  expect report_losses(one_day_report(orders, idle)) == [(:no_outlet, 947, 53)]
 }
 
 test "an order for the same sizes in another grade loses nothing" {
-  orders = listed_each_way([order_for(50, 60, 90), order_for(40, 76, 90, :choice)])
-  expect one_day_report(orders, idle_plan).loss_figures() == [(:no_outlet, 500, 500)]
+  orders = listed_each_way([order_for(50), order_for(40, mm: (76, 90), grade: :choice)])
+  expect report_losses(one_day_report(orders, idle)) == [(:no_outlet, 500, 500)]
 }
 
 test "orders whose sizes partly overlap share the fruit between them" {
-  orders = listed_each_way([order_for(30, 72, 80), order_for(40, 76, 90)])
-  expect one_day_report(orders, idle_plan).loss_figures() == [(:no_outlet, 700, 300)]
+  orders = listed_each_way([order_for(30, mm: (72, 80)), order_for(40, mm: (76, 90))])
+  expect report_losses(one_day_report(orders, idle)) == [(:no_outlet, 700, 300)]
 }
 
 test "three orders whose sizes overlap share the fruit between them" {
-  orders = listed_each_way([order_for(30, 60, 90), order_for(30, 60, 75), order_for(30, 73, 78)])
-  expect one_day_report(orders, idle_plan).loss_figures() == [(:no_outlet, 900, 100)]
+  orders =
+    listed_each_way([order_for(30), order_for(30, mm: (60, 75)), order_for(30, mm: (73, 78))])
+  expect report_losses(one_day_report(orders, idle)) == [(:no_outlet, 900, 100)]
 }
 
 test "fruit of an earlier cause leaves room in the orders for a later cause's" {
   plan = Plan { boundaries_mm: [76, 91], outlets: [pack(2, 2)] }
-  report = one_day_report([order_for(50, 60, 90), order_for(40, 76, 90)], plan)
+  report = one_day_report([order_for(50), order_for(40, mm: (76, 90))], plan)
   expect report.orders[1].shipped_today == 14 and report.earned == 157.20
-  expect report.loss_figures()
+  expect report_losses(report)
     == [(:no_outlet, 453, 100), (:overflow, 305, 0), (:part_carton, 2, 0)]
   expect report.juice == JuiceTotals { cull: 0, surplus: 100, lost: 760 }
 }
 
 test "a hundred overlapping orders share the largest crop" {
-  orders = List.filled(50, order_for(10, 60, 90)) + List.filled(50, order_for(8, 76, 90))
-  expect one_day_report(orders, idle_plan, oranges: 10_000).loss_figures()
+  orders = List.filled(50, order_for(10)) + List.filled(50, order_for(8, mm: (76, 90)))
+  expect report_losses(one_day_report(orders, idle, oranges: 10_000))
     == [(:no_outlet, 9_000, 1_000)]
-}
-
-fn order_on(days: (Day, Day), cartons: OrderSize) -> Order {
-  Order { ..order_for(cartons, 60, 90), first_day: days.0, last_day: days.1 }
 }
 
 // Ten oranges are stored on day 1, and spoil on day 3.
 fn spoiling_for(order: Order) -> Report {
-  season = season_keeping(1, [picking(10, 75), cull_day, cull_day], [order])
+  season = season_of([picking(10), cull_day, cull_day], [order], Equipment { shelf_days: 1 })
   play_plans(season, [storing, storing, packing]).report(3)
 }
 
 test "spoiled fruit isn't lost to an order that opened too late for it" {
-  report = spoiling_for(order_on((3, 3), cartons: 1))
+  report = spoiling_for(order_for(1, (3, 3)))
   expect report.juice == JuiceTotals { cull: 10, surplus: 10, lost: 0 }
-  expect report.loss_figures() == [(:spoiled, 0, 10)]
+  expect report_losses(report) == [(:spoiled, 0, 10)]
 }
 
 test "spoiled fruit is lost to an order that opened on its last sound day" {
-  expect spoiling_for(order_on((2, 3), cartons: 1)).loss_figures() == [(:spoiled, 10, 0)]
+  expect report_losses(spoiling_for(order_for(1, (2, 3)))) == [(:spoiled, 10, 0)]
 }
 
 test "spoiled fruit leaves an order that opened today to the fresh" {
-  orders = listed_each_way([order_on((2, 3), cartons: 1), order_on((3, 3), cartons: 2)])
+  orders = listed_each_way([order_for(1, (2, 3)), order_for(2, (3, 3))])
   earlier = if orders[0].first_day == 2 { 1 } else { 2 }
-  season = season_keeping(1, [picking(30, 75), cull_day, picking(8, 75)], orders)
-  expect play_plans(season, [storing, storing, idle_plan]).report(3).loss_figures()
+  days: List<Picking> = [picking(30), cull_day, picking(8)]
+  season = season_of(days, orders, Equipment { shelf_days: 1 })
+  expect report_losses(play_plans(season, [storing, storing, idle]).report(3))
     == [(:spoiled, 10, 20), (:no_outlet, 8, 0)]
 
-  plan = Plan { ..idle_plan, outlets: [pack(1, earlier)] }
-  expect play_plans(season, [storing, storing, plan]).report(3).loss_figures()
+  plan = Plan { ..idle, outlets: [pack(1, earlier)] }
+  expect report_losses(play_plans(season, [storing, storing, plan]).report(3))
     == [(:spoiled, 10, 20), (:part_carton, 8, 0)]
 }
 
 test "fruit that spoils in the demo season is lost only to the orders that were open in time" {
-  expect hoarded_demo().report(4).loss_figures() == [(:no_outlet, 1_936, 756), (:spoiled, 179, 221)]
+  expect report_losses(hoarded_demo().report(4)) == [(:no_outlet, 1_936, 756), (:spoiled, 179, 221)]
 }

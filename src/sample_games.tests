@@ -2,10 +2,12 @@
 import random
 import ./debrief { Debrief, Ledger }
 import ./fixtures { pack, river_block, store_at }
-import ./fruit { CropSize, Day, MeanSize, Millimetres, Orchard }
+import ./fruit { Day, GoodGrade, Millimetres, Orchard }
 import ./game { Game, Shift }
+import ./leftovers { Cause }
+import ./line { JuiceReason }
 import ./market { Buyer, CartonSpec, Money, Order, OrderSize, Price }
-import ./plan { Equipment, Outlet, Packing, Plan, ShelfDays, Storing }
+import ./plan { Equipment, Outlet, Packing, Plan, Storing }
 import ./report { Report }
 import ./season { Picking, Season }
 
@@ -13,54 +15,41 @@ pub const idle = Plan { boundaries_mm: [], outlets: [] }
 pub const packing = Plan { ..idle, outlets: [pack(1, 1)] }
 pub const storing = Plan { ..idle, outlets: [store_at(1, :fancy)] }
 
-// The fruit is all fancy, and all of one size.
-pub fn picking(oranges: CropSize, mm: MeanSize) -> Picking {
-  orchard = Orchard {
-    name: "Even",
-    mean_mm: mm,
-    spread_mm: 0,
-    fancy_percent: 100,
-    choice_percent: 0,
-  }
-
-  Picking { orchard, oranges }
-}
+// One packer keeps up with the belt, so nothing overflows.
+pub const fast_packers = Equipment { packing_ticks: 1 }
 
 pub const cull_day = Picking {
   orchard: Orchard { name: "Cull", mean_mm: 75, spread_mm: 0, fancy_percent: 0, choice_percent: 0 },
   oranges: 10,
 }
 
+// Each carton holds 10 oranges, and pays 10.00.
 pub fn order_for(
   cartons: OrderSize,
-  days: (Day, Day),
+  days: (Day, Day) = (1, 1),
   mm: (Millimetres, Millimetres) = (60, 90),
+  grade: GoodGrade = :fancy,
+  max_off_size: Size = 0,
   bonus: Price = 0,
 ) -> Order {
-  carton = CartonSpec { grade: :fancy, count: 10, min_mm: mm.0, max_mm: mm.1 }
+  carton = CartonSpec { grade, count: 10, min_mm: mm.0, max_mm: mm.1, max_off_size }
   buyer = Buyer { name: "Grocer", carton, carton_price: 10 }
   Order { buyer, cartons, first_day: days.0, last_day: days.1, bonus }
 }
 
-pub fn season_of(take days: List<Picking>, take orders: List<Order>) -> Season {
-  Season {
-    name: "Navels",
-    seed: 1,
-    equipment: Equipment { packing_ticks: 1 },
-    sample_size: 30,
-    juice_price: 0.02,
-    days,
-    orders,
-  }
+// Runs the test once for each way to list the orders.
+pub fn listed_each_way(take orders: List<Order>) -> List<Order> {
+  for at in 1..orders.size { orders.swap(at, each(0..=at)) }
+  orders
 }
 
-// The fruit keeps for `shelf_days` nights, and the rest of the equipment is at its defaults.
-pub fn season_keeping(
-  shelf_days: ShelfDays,
+// The other settings are those that a manager gets by default.
+pub fn season_of(
   take days: List<Picking>,
   take orders: List<Order>,
+  equipment: Equipment = Equipment {},
 ) -> Season {
-  Season { ..season_of(days, orders), equipment: Equipment { shelf_days } }
+  Season { name: "Navels", seed: 1, equipment, sample_size: 30, juice_price: 0.02, days, orders }
 }
 
 // This is demo/season.sh's, with seed 1.
@@ -74,7 +63,7 @@ pub fn demo_season() -> Season {
     choice_percent: 55,
   }
 
-  grocer = Buyer {
+  corner = Buyer {
     name: "Corner Grocer",
     carton: CartonSpec { grade: :fancy, count: 88, min_mm: 70, max_mm: 78, max_off_size: 9 },
     carton_price: 24,
@@ -100,12 +89,12 @@ pub fn demo_season() -> Season {
     Picking { orchard: ridge, oranges: 2_000 },
   ]
   orders: List<Order> = [
-    Order { buyer: grocer, cartons: 7, first_day: 1, last_day: 2, bonus: 40 },
+    Order { buyer: corner, cartons: 7, first_day: 1, last_day: 2, bonus: 40 },
     Order { buyer: schools, cartons: 16, first_day: 1, last_day: 5, bonus: 60 },
-    Order { buyer: grocer, cartons: 18, first_day: 3, last_day: 5, bonus: 80 },
+    Order { buyer: corner, cartons: 18, first_day: 3, last_day: 5, bonus: 80 },
     Order { buyer: harbour, cartons: 12, first_day: 4, last_day: 5, bonus: 150 },
   ]
-  Season { ..season_of(days, orders), equipment: Equipment {} }
+  season_of(days, orders)
 }
 
 // For three days the demo season's larger fancy fruit is stored, and then it's left to spoil.
@@ -133,6 +122,16 @@ pub fn play_plans(season: Season, plans: [Plan]) -> Played {
 }
 
 pub fn Played.report(self, day: Int) -> Report { Report(@season, u8(day), @shifts[day - 1]) }
+
+// Lists each cause with its lost and surplus fruit.
+pub fn report_losses(report: Report) -> List<(JuiceReason, Size, Size)> {
+  report.losses.map(loss => (loss.cause, loss.lost, loss.surplus))
+}
+
+// Lists each cause with its lost fruit.
+pub fn debrief_losses(debrief: Debrief) -> List<(Cause, Size)> {
+  debrief.losses.map(loss => (loss.cause, loss.lost))
+}
 
 fn random_order(edit rng: random.Rng, days: Int) -> Order {
   sizes = List.filled_by(2, _ => u8(rng.between(71, 79))).sorted()
