@@ -7,6 +7,18 @@ import ./sample_games {
 }
 import ./season { Season }
 
+test "a report and a debrief each have their own advice" {
+  played = play_plans(season_of([picking(10)], [order_for(1)]), [idle])
+  expect report_losses(played.report(1)) == [(:no_outlet, 10, 0)]
+  expect played.report(1).losses[0].advice
+    == "No outlet was set for its band and grade. Move a boundary, or add an outlet."
+
+  expect debrief_losses(played.debrief) == [(:no_outlet, 10)]
+  expect played.debrief.losses[0].advice
+    == "No outlet was set for fruit that an order needed. Each day, give every open order an "
+      + "outlet for its sizes."
+}
+
 test "the debrief's advice on overflow doesn't send a player to a storing outlet that costs pay" {
   season = season_of([picking(100)], [order_for(10)], Equipment { packers: 1 })
   packed = play_plans(season, [packing])

@@ -79,6 +79,17 @@ test "an order can miss fruit that wasn't stored and fruit in a part carton" {
   expect order.fruit_figures() == [(1, :not_stored, 100), (2, :part_carton, 5)]
 }
 
+test "off-size fruit is surplus and out of reach, though the buyer's allowance would take it" {
+  season = season_of([picking(2, mm: 55), picking(8)], [order_for(1, (2, 2), max_off_size: 2)])
+  debrief = debrief_after(season, [idle, idle])
+  expect debrief.oranges is SeasonTotals { lost: 8, surplus: 2, .. }
+  expect debrief.missed[0].forgone == 10 and debrief.missed[0].within_reach == 0
+  expect debrief.missed[0].fruit_figures() == [(2, :no_outlet, 8)]
+
+  filled = play_plans(season, [storing, packing])
+  expect filled.report(2).orders[0].status == :filled and filled.debrief.earnings == 10
+}
+
 // Three days each have 22 oranges, which keep for one night.
 fn hoard_for(order: Order) -> Debrief {
   season = season_of(List.filled(3, picking(22)), [order], Equipment { shelf_days: 1 })

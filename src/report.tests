@@ -1,5 +1,5 @@
 import ./fixtures { all_fancy, even_season, pack, picking, plan_of, short_season, store_at }
-import ./fruit { CropSize }
+import ./fruit { CropSize, Orchard }
 import ./game { Game }
 import ./plan { Equipment, Outlet }
 import ./sample_games {
@@ -45,6 +45,23 @@ test "a report shows the fruit that an outlet turned away, and how much went aro
   expect report.oranges.sent_around == 44
   expect json.encode(report)
     .contains(`[{"outlet":1,"cartons":2,"taken":20,"turned_away":79,"failed_cartons":0}]`)
+}
+
+test "a report lists the bands that had good fruit, by band and then by grade" {
+  var days: List<Picking> = [picking(4, mm: 85), picking(5, mm: 65), picking(6, mm: 65), cull_day]
+  days[1].orchard = Orchard { ..days[1].orchard, fancy_percent: 0, choice_percent: 100 }
+  days[3].oranges = 7
+  season = season_of(days, [order_for(1, (1, 4))], Equipment { shelf_days: 3 })
+  store_all = Plan { ..idle, outlets: [store_at(1, :fancy), store_at(1, :choice)] }
+  store_large = Plan { boundaries_mm: [70, 100], outlets: [store_at(2, :fancy)] }
+
+  report = play_plans(season, [store_all, store_all, store_all, store_large]).report(4)
+  expect report.bands == [
+    BandResult { band: 1, grade: :fancy, juiced: 6 },
+    BandResult { band: 1, grade: :choice, juiced: 5 },
+    BandResult { band: 2, grade: :fancy, stored: 4 },
+  ]
+  expect report.juice == JuiceTotals { cull: 7, surplus: 5, lost: 6 }
 }
 
 test "a report's figures add up, whatever the fruit" (seed: Int) {
