@@ -114,12 +114,7 @@ pub fn Debrief.new(season: Season, game: Game, ledger: Ledger) -> Debrief {
     ledger.juiced + game.storage.map(orange => Leftover(orange, last_day, :left_in_storage))
 
   missed = missed_orders(season.orders, game.shipped, leftovers, season.equipment)
-  lost = lost_by_rank(
-    leftovers,
-    shortfalls(season.orders, game.shipped),
-    season.equipment,
-    Cause.all.size,
-  )
+  lost = lost_by_rank(leftovers, shortfalls(season.orders, game.shipped), season.equipment)
   Debrief {
     earnings: game.earnings,
     earned_from: ledger.earned,

@@ -9,7 +9,9 @@ import ./order_set { OrderSet }
 import ./plan { Equipment }
 import ./sharing { Sharing, count_held }
 
-// Why a leftover didn't reach an order. These are in order of rank.
+// Why a leftover didn't reach an order. A cause's position here is its rank, in both a report and a
+// debrief: fruit that came closest to shipping is set against the orders' shortfalls first. The
+// reasons for juice lead, since a report has only those.
 pub type Cause =
   | failed_inspection
   | part_carton
@@ -85,16 +87,15 @@ pub fn fruit_for(order: Order, leftovers: [Leftover], equipment: Equipment) -> L
 // An order, and how many oranges it ended the shift or the season short of.
 pub data Shortfall { order: Order, oranges: Size }
 
-// Returns what each of the first `causes` causes lost, by rank. That's how many more leftovers the
-// orders could have used between them with this cause than with just the earlier ones.
+// Returns what each cause lost, in the order of `Cause.all` as far as `last`. That's how many more
+// leftovers the orders could have used between them with it than with just the earlier causes.
 pub fn lost_by_rank(
   leftovers: [Leftover],
   unmet: [Shortfall],
   equipment: Equipment,
-  causes: Size,
+  last: Cause = :not_stored,
 ) -> List<Size> {
-  require causes <= Cause.all.size
-  claim result.size == causes
+  claim result.size == rank_of(last) + 1
   claim result.sum() <= leftovers.size
   claim every ranks in 1..=result.size {
     is_most_usable(result[..ranks].sum(), leftovers, unmet, equipment, ranks)
@@ -102,7 +103,7 @@ pub fn lost_by_rank(
 
   var sharing = Sharing(leftovers.size, wanted: unmet.map(shortfall => shortfall.oranges))
   var takers = List.filled(leftovers.size, OrderSet.empty()), lost = List<Size>()
-  for rank in 0..causes {
+  for rank in 0..=Int(last) {
     invariant lists_takers(takers, leftovers, unmet, equipment, rank)
     invariant Allotment { orders: unmet, holders: sharing.holders }.fits(leftovers, equipment, rank)
     invariant lost.size == rank and lost.sum() <= leftovers.size

@@ -4,36 +4,27 @@ part losses_rules
 import json { Json }
 import ./fruit { Day }
 import ./leftovers {
-  Leftover, Shortfall, cause_of, is_most_usable, left_over, leftovers_in, lost_by_rank,
-  most_usable_is_limited,
+  Cause, Leftover, Shortfall, cause_of, is_most_usable, left_over, leftovers_in, lost_by_rank,
+  most_usable_is_limited, rank_of,
 }
-import ./line { JuiceReason, Juiced }
+import ./line { Juiced }
 import ./market { Order }
 import ./plan { Equipment }
 
 // The good fruit that went to juice for one reason. `lost` is how many more oranges the day's short
 // orders could have used with this fruit than with just the earlier causes'. The rest is `surplus`.
-pub data Loss { cause: JuiceReason, lost: Size, surplus: Size, advice: Text }
+pub data Loss { cause: Cause, lost: Size, surplus: Size, advice: Text }
 pub Loss is Json
 
-// Fruit that came closest to shipping is set against the orders' shortfalls first.
-const causes: [JuiceReason; 6] = [
-  :failed_inspection,
-  :part_carton,
-  :overflow,
-  :spoiled,
-  :outlet_closed,
-  :no_outlet,
-]
-
-table advice_for(cause: JuiceReason) -> Str {
+table advice_for(cause: Cause) -> Str {
   :failed_inspection => "Cartons had too much off-size fruit. Move the boundaries toward the buyer's range."
   :part_carton       => "Cartons weren't full when the shift ended. An order's part cartons are combined, so send it enough fruit to finish the last. If the order was filled, fruit was left at its other outlets, so finish an order at one outlet."
   :overflow          => "Tables were full on every lap. Move packers to the outlets that turned fruit away."
   :spoiled           => "Fruit was stored for too long. Store only what an order will soon take."
   :outlet_closed     => "Its outlets had filled their orders or the storage. Put another outlet behind them."
   :no_outlet         => "No outlet was set for its band and grade. Move a boundary, or add an outlet."
-  :cull              => "No setting can save cull."
+  :left_in_storage   => panic("only a debrief has this cause")
+  :not_stored        => panic("only a debrief has this cause")
 }
 
 // Lists the causes that juiced any good fruit, costliest first. `unmet` is what each order would
@@ -57,19 +48,20 @@ pub fn break_down(
 
   unpacked = juice.filter_map(juiced => Leftover(juiced.orange, day, try cause_of(juiced.reason)))
   prove unpacked == leftovers_in(juice, day)
-  lost = lost_by_rank(unpacked, unmet, equipment, causes.size)
+  lost = lost_by_rank(unpacked, unmet, equipment, last: :no_outlet)
   var losses = List<Loss>()
-  for rank, cause in causes {
+  for rank in 0..lost.size {
     invariant lists_causes(losses, juice, rank)
-    invariant every ranks in 1..=causes.size {
+    invariant every ranks in 1..=lost.size {
       lost_to(losses, ranks) == lost[..min(ranks, rank)].sum()
     }
 
     invariant losses.sum(loss => loss.lost + loss.surplus)
-      == juice.count(juiced => rank_of(juiced.reason) < rank)
+      == juice.count(juiced => cause_of(juiced.reason) is some(cause) and rank_of(cause) < rank)
 
+    cause = Cause.all[rank]
     prove rank_of(cause) == rank
-    oranges = juice.count(juiced => juiced.reason == cause)
+    oranges = juice.count(juiced => cause_of(juiced.reason) == cause)
     loss = Loss {
       cause,
       lost: lost[rank],
@@ -83,6 +75,6 @@ pub fn break_down(
   spec by_cause = losses
   losses.sort_by(loss => -loss.lost)
   proof reordering_losses(by_cause, losses, juice, day, unmet, equipment)
-  proof most_usable_is_limited(lost.sum(), unpacked, unmet, equipment, causes.size)
+  proof most_usable_is_limited(lost.sum(), unpacked, unmet, equipment, lost.size)
   losses
 }

@@ -1,5 +1,6 @@
 import ./fixtures { grocer, oranges_of, three_fancy }
 import ./fruit { Grade }
+import ./line { JuiceReason }
 import ./market { Buyer, Order }
 
 const buyer = Buyer { ..grocer, carton: three_fancy }

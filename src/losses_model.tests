@@ -39,14 +39,14 @@ fn best_sharing(oranges: [Orange], unmet: [Shortfall], edit given: List<Int>) ->
 }
 
 // Returns each cause's lost and surplus fruit, in a report's order.
-fn model_figures(juice: [Juiced], unmet: [Shortfall]) -> List<(JuiceReason, Int, Int)> {
-  var figures = List<(JuiceReason, Int, Int)>()
+fn model_figures(juice: [Juiced], unmet: [Shortfall]) -> List<(Text, Int, Int)> {
+  var figures = List<(Text, Int, Int)>()
   for rank, cause in precedence {
     so_far = juice.filter(item => precedence[..=rank].has(item.reason)).map(item => item.orange)
     var given = List.filled(unmet.size, 0)
     lost = best_sharing(so_far, unmet, edit given) - figures.sum(((_, earlier, _)) => earlier)
     juiced = juice.count(item => item.reason == cause)
-    if juiced > 0 { figures.push((cause, lost, juiced - lost)) }
+    if juiced > 0 { figures.push((cause.name, lost, juiced - lost)) }
   }
 
   figures.sorted_by(((_, lost, _)) => -lost)
@@ -96,7 +96,7 @@ test "what's lost is the most that any sharing of the fruit could have used, cau
     unmet =
       List.filled_by(rng.between(0, 5), _ => random_shortfall(edit rng, low, high, max_cartons: 2))
     expect losses.break_down(juice, today, unmet, equipment)
-        .map(loss => (loss.cause, Int(loss.lost), Int(loss.surplus)))
+        .map(loss => (Text(loss.cause.name), Int(loss.lost), Int(loss.surplus)))
       == model_figures(juice, unmet)
   }
 }

@@ -10,7 +10,7 @@ pub spec fn explain(
   unmet: [Shortfall],
   equipment: Equipment,
 ) -> Bool {
-  lists_causes(losses, juice, rank_of(:cull)) and every ranks in 1..=rank_of(:cull) {
+  lists_causes(losses, juice, juice_ranks()) and every ranks in 1..=juice_ranks() {
     is_most_usable(lost_to(losses, ranks), leftovers_in(juice, day), unmet, equipment, ranks)
   }
 }
@@ -19,27 +19,17 @@ spec fn lists_causes(losses: [Loss], juice: [Juiced], ranks: Int) -> Bool {
   (every loss in losses {
     rank_of(loss.cause) < ranks and loss.lost + loss.surplus == juiced_by(juice, loss.cause)
   })
-    and every cause: JuiceReason {
+    and every cause: Cause {
       is_listed = rank_of(cause) < ranks and juiced_by(juice, cause) > 0
       losses.count(loss => loss.cause == cause) == if is_listed { 1 } else { 0 }
     }
 }
 
-// The order of the causes in README.md. Cull isn't one.
-spec fn rank_of(reason: JuiceReason) -> Int {
-  match reason {
-    :failed_inspection => 0
-    :part_carton => 1
-    :overflow => 2
-    :spoiled => 3
-    :outlet_closed => 4
-    :no_outlet => 5
-    :cull => 6
-  }
-}
+// A report's causes rank first, and end with `no_outlet`.
+spec fn juice_ranks() -> Int { rank_of(:no_outlet) + 1 }
 
-spec fn juiced_by(juice: [Juiced], cause: JuiceReason) -> Int {
-  juice.count(juiced => juiced.reason == cause)
+spec fn juiced_by(juice: [Juiced], cause: Cause) -> Int {
+  juice.count(juiced => cause_of(juiced.reason) == cause)
 }
 
 // What's lost to the first `ranks` causes.
@@ -66,7 +56,7 @@ pub proof fn juice_serves_orders_that_opened_in_time(
       == (orange.grade == carton.grade
         and carton.min_mm <= orange.mm <= carton.max_mm
         and order.first_day <= orange.day + equipment.shelf_days
-        and rank_of(juiced.reason) < ranks)
+        and rank_of(cause) < ranks)
   }
 
   if cause_of(juiced.reason) is some(cause)
@@ -99,7 +89,7 @@ pub proof fn listing_of_orders_is_ignored(
     }
   }
 
-  prove every ranks in 1..=causes.size { lost_to(first, ranks) == lost_to(second, ranks) } by {
+  prove every ranks in 1..=juice_ranks() { lost_to(first, ranks) == lost_to(second, ranks) } by {
     leftovers.listing_of_orders_is_ignored(
       lost_to(first, ranks),
       lost_to(second, ranks),

@@ -5,7 +5,6 @@ import ./fixtures { pack, river_block, store_at }
 import ./fruit { Day, GoodGrade, Millimetres, Orchard }
 import ./game { Game, Shift }
 import ./leftovers { Cause }
-import ./line { JuiceReason }
 import ./market { Buyer, CartonSpec, Money, Order, OrderSize, Price }
 import ./plan { Equipment, Outlet, Packing, Plan, Storing }
 import ./report { Report }
@@ -124,7 +123,7 @@ pub fn play_plans(season: Season, plans: [Plan]) -> Played {
 pub fn Played.report(self, day: Int) -> Report { Report(@season, u8(day), @shifts[day - 1]) }
 
 // Lists each cause with its lost and surplus fruit.
-pub fn report_losses(report: Report) -> List<(JuiceReason, Size, Size)> {
+pub fn report_losses(report: Report) -> List<(Cause, Size, Size)> {
   report.losses.map(loss => (loss.cause, loss.lost, loss.surplus))
 }
 
