@@ -5,10 +5,10 @@ import json { Json }
 import ./fruit { Day, Orange }
 import ./game { Earnings, Game, Shift, worth_of }
 import ./leftovers {
-  Cause, FruitCount, Leftover, Shortfall, cause_of, fruit_for, is_most_usable, left_over,
-  leftovers_in, lost_by_rank, rank_of,
+  Cause, FruitCount, Leftover, Shortfall, add_juiced, fruit_for, is_most_usable, left_over,
+  leftovers_in, lost_by_rank, rank_of, shortfalls,
 }
-import ./line { Carton, Juiced, Outcome }
+import ./line { Carton, Outcome }
 import ./market { Money, Order }
 import ./plan { Equipment, Plan }
 import ./season { Season }
@@ -32,15 +32,8 @@ pub fn Ledger.add(edit self, day: Day, shift: Shift) {
   @earned.bonuses += shift.earnings.bonuses
   @earned.juice += shift.earnings.juice
   @packed += shift.outcome.cartons.sum(carton => carton.oranges.size)
-  for done, juiced in shift.outcome.juice {
-    invariant @juiced == old @juiced + leftovers_in(juice[..done], day)
-    invariant @cull + @juiced.size == old @cull + (old @juiced).size + done
-
-    match cause_of(juiced.reason) {
-      some(cause) => @juiced.push(Leftover(juiced.orange, day, cause))
-      none => @cull += 1
-    }
-  }
+  @cull += shift.outcome.juice.count(juiced => juiced.reason is :cull)
+  add_juiced(edit @juiced, shift.outcome.juice, day)
 }
 
 pub data Debrief {
@@ -114,7 +107,11 @@ pub fn Debrief.new(season: Season, game: Game, ledger: Ledger) -> Debrief {
     ledger.juiced + game.storage.map(orange => Leftover(orange, last_day, :left_in_storage))
 
   missed = missed_orders(season.orders, game.shipped, leftovers, season.equipment)
-  lost = lost_by_rank(leftovers, shortfalls(season.orders, game.shipped), season.equipment)
+  owed =
+    List.filled_by(season.orders.size, at => Size(season.orders[at].cartons - game.shipped[at]))
+  unmet = shortfalls(season.orders, owed)
+  prove unmet == all_unmet
+  lost = lost_by_rank(leftovers, unmet, season.equipment)
   Debrief {
     earnings: game.earnings,
     earned_from: ledger.earned,
@@ -129,15 +126,6 @@ pub fn Debrief.new(season: Season, game: Game, ledger: Ledger) -> Debrief {
     losses: largest_first(lost),
     missed,
   }
-}
-
-fn shortfalls(orders: [Order], shipped: [Size]) -> List<Shortfall> {
-  claim result == unmet_of(orders, shipped)
-
-  List.filled_by(orders.size, at => {
-    order = orders[at]
-    Shortfall { order, oranges: (order.cartons - shipped[at]) * order.buyer.carton.count }
-  })
 }
 
 // `lost` is by rank, which settles ties.

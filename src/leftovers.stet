@@ -45,6 +45,18 @@ pub fn Leftover.new(orange: Orange, day: Day, fate: Cause) -> Leftover {
   Leftover { grade: orange.grade, mm: orange.mm, picked: orange.day, day, fate }
 }
 
+// Adds the good fruit in a day's juice.
+pub fn add_juiced(edit leftovers: List<Leftover>, juice: [Juiced], day: Day) {
+  claim leftovers == old leftovers + leftovers_in(juice, day)
+  claim leftovers.size == (old leftovers).size + juice.count(juiced => juiced.reason is not :cull)
+
+  for done, juiced in juice {
+    invariant leftovers == old leftovers + leftovers_in(juice[..done], day)
+
+    if cause_of(juiced.reason) is some(fate) { leftovers.push(Leftover(juiced.orange, day, fate)) }
+  }
+}
+
 // Returns none if it couldn't have served the order.
 fn Leftover.cause_for(self, order: Order, equipment: Equipment) -> Cause? {
   claim if @could_serve(order, equipment) { result == @why_missed(order) } else { result is none }
@@ -86,6 +98,18 @@ pub fn fruit_for(order: Order, leftovers: [Leftover], equipment: Equipment) -> L
 
 // An order, and how many oranges it ended the shift or the season short of.
 pub data Shortfall { order: Order, oranges: Size }
+
+// `owed` has the cartons that each order is short of.
+pub fn shortfalls(orders: [Order], owed: [Size]) -> List<Shortfall> {
+  claim result.size == orders.size
+  claim every at, order in orders {
+    result[at] == Shortfall { order, oranges: owed[at] * order.buyer.carton.count }
+  }
+
+  List.filled_by(orders.size, at => {
+    Shortfall { order: orders[at], oranges: owed[at] * orders[at].buyer.carton.count }
+  })
+}
 
 // Returns what each cause lost, in the order of `Cause.all` as far as `last`. That's how many more
 // leftovers the orders could have used between them with it than with just the earlier causes.

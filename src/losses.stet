@@ -4,8 +4,8 @@ part losses_rules
 import json { Json }
 import ./fruit { Day }
 import ./leftovers {
-  Cause, Leftover, Shortfall, cause_of, is_most_usable, left_over, leftovers_in, lost_by_rank,
-  most_usable_is_limited, rank_of,
+  Cause, Leftover, Shortfall, add_juiced, cause_of, is_most_usable, left_over, leftovers_in,
+  lost_by_rank, most_usable_is_limited, rank_of,
 }
 import ./line { Juiced }
 import ./market { Order }
@@ -46,8 +46,8 @@ pub fn break_down(
   claim result.sum(loss => loss.lost)
     <= leftovers_in(juice, day).count(leftover => leftover.is_wanted(unmet, equipment))
 
-  unpacked = juice.filter_map(juiced => Leftover(juiced.orange, day, try cause_of(juiced.reason)))
-  prove unpacked == leftovers_in(juice, day)
+  var unpacked = List<Leftover>()
+  add_juiced(edit unpacked, juice, day)
   lost = lost_by_rank(unpacked, unmet, equipment, last: :no_outlet)
   var losses = List<Loss>()
   for rank in 0..lost.size {
@@ -61,7 +61,8 @@ pub fn break_down(
 
     cause = Cause.all[rank]
     prove rank_of(cause) == rank
-    oranges = juice.count(juiced => cause_of(juiced.reason) == cause)
+    oranges = unpacked.count(leftover => leftover.fate == cause)
+    proof fates_are_reasons(juice, day, cause)
     loss = Loss {
       cause,
       lost: lost[rank],

@@ -115,6 +115,13 @@ proof fn reordering_losses(
   claim explain(reordered, juice, day, unmet, equipment)
 }
 
+proof fn fates_are_reasons(juice: [Juiced], day: Day, cause: Cause) {
+  claim leftovers_in(juice, day).count(leftover => leftover.fate == cause)
+    == juiced_by(juice, cause)
+
+  if juice.size > 0 { fates_are_reasons(juice[..juice.size - 1], day, cause) }
+}
+
 proof fn lost_to_one_cause(losses: [Loss], loss: Loss) {
   require losses.has(loss), losses.count(other => other.cause == loss.cause) == 1
 

@@ -3,7 +3,7 @@ import format
 import json { Json }
 import ./fruit { Day, Grade, Orange }
 import ./game { Earnings, Shift }
-import ./leftovers { Shortfall, leftovers_in }
+import ./leftovers { Shortfall, leftovers_in, shortfalls }
 import ./line { Juiced, Outcome, OutletTally }
 import ./losses { Loss }
 import ./market { Money, Order, OrderStatus }
@@ -70,8 +70,10 @@ pub fn Report.new(season: Season, day: Day, shift: Shift) -> Report {
   claim result.earned == shift.earnings.cartons + shift.earnings.bonuses + shift.earnings.juice
 
   outcome = shift.outcome
-  breakdown =
-    losses.break_down(outcome.juice, day, shortfalls(season.orders, day, shift), season.equipment)
+  demands = season.demands(day, shift.shipped)
+  short = shortfalls(season.orders, owed: demands.map(demand => demand.cartons))
+  prove short == unmet
+  breakdown = losses.break_down(outcome.juice, day, short, season.equipment)
   proof wanted_fruit_could_have_shipped(outcome.juice, season, day, shift.shipped)
   Report {
     day,
@@ -134,15 +136,6 @@ spec fn unmet_on(day: Day, orders: [Order], shipped: [Size]) -> [Shortfall] {
     order = orders[at]
     owed = max(order.cartons - (shipped.get(at) else 0), 0) * order.buyer.carton.count
     Shortfall { order, oranges: if order.first_day <= day <= order.last_day { owed } else { 0 } }
-  })
-}
-
-fn shortfalls(orders: [Order], day: Day, shift: Shift) -> List<Shortfall> {
-  claim result == unmet_on(day, orders, shift.shipped)
-
-  List.filled_by(orders.size, at => {
-    demand = orders[at].demand(day, shift.shipped[at])
-    Shortfall { order: orders[at], oranges: demand.cartons * demand.carton.count }
   })
 }
 
