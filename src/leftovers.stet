@@ -159,14 +159,15 @@ fn add_takers(
       are_takers(orders, kind, unmet, equipment, rank_of(added) + 1)
     }
 
-    if not leftover.may_have_cause(added) { continue }
+    if not leftover.may_gain_takers_under(added) { continue }
     takers[done] = known.get_or_insert_by(leftover, () => OrderSet.of(unmet.size, at => {
       leftover.cause_for(unmet[at].order, equipment) is some(cause) and Int(cause) <= Int(added)
     }))
   }
 }
 
-// The last two causes depend on the order.
-fn Leftover.may_have_cause(self, cause: Cause) -> Bool {
+// This is only for speed, and isn't a rule. `cause_for` gives a leftover its own fate or one of the
+// two causes that depend on the order, so under any other there's no need to try the orders again.
+fn Leftover.may_gain_takers_under(self, cause: Cause) -> Bool {
   cause == @fate or cause is :left_in_storage | :not_stored
 }
