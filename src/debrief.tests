@@ -5,7 +5,7 @@ import ./plan { Equipment, Plan }
 import ./report { Report }
 import ./sample_games {
   cull_day, debrief_losses, demo_season, fast_packers, hoarded_demo, idle, listed_each_way,
-  order_for, packing, play_plans, season_of, storing,
+  order_for, packing, play_plans, season_of, storing, two_days,
 }
 import ./season { Picking }
 
@@ -14,9 +14,6 @@ fn debrief_after(season: Season, plans: [Plan]) -> Debrief { play_plans(season, 
 fn MissedOrder.fruit_figures(self) -> List<(Int, Cause, Size)> {
   @fruit.map(count => (count.day, count.cause, count.oranges))
 }
-
-const two_days =
-  season_of(List.filled(2, picking(100)), [order_for(5, (1, 2), bonus: 20)], fast_packers)
 
 test "an order that's short on two days is missed once" {
   debrief = debrief_after(two_days, [idle, idle])

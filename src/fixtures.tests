@@ -51,7 +51,7 @@ pub const short_season = Season {
   name: "Early navels",
   seed: 7,
   equipment: Equipment {},
-  sample_size: 20,
+  sample_size: 30,
   juice_price: 0.02,
   days: List.filled(3, Picking { orchard: river_block, oranges: 200 }),
   orders: [

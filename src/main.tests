@@ -3,27 +3,25 @@ import json
 import tasks
 import server/access_test { Customer }
 import server/request_search
-import server/scenarios { Reply, TestClient, anonymous, as_user, day, kill, start, wait }
+import server/scenarios { Reply, TestClient, anonymous, day, kill, start, wait }
 import server/two_worlds
-import ./fixtures { grocer, river_block }
+import ./fixtures { grocer, pack, picking, plan_of, river_block, short_season, store_at }
 import ./fruit { Grade, Orchard }
-import ./market { Buyer, CartonSpec, Money }
+import ./market { Buyer, CartonSpec, Money, Order }
+import ./plan { Equipment, Plan }
+import ./sample_games { order_for, season_of, two_days }
+import ./scenes {
+  SeasonBody, account_path, add_season, game_request, id_of, idle_body, listed, log_in,
+  packing_body, plan_mistakes, post_season, prepare_season, sign_up, start_game, storing_body,
+  try_login,
+}
+import ./season { Picking, Season }
 
 with scenarios
 
 fn with_server(scene: fn()) {
   scenarios.run(main, settings: ["MANAGER_NAME=meg", "MANAGER_PASSWORD=meg password"], scene)
 }
-
-fn sign_up(name: Str) -> TestClient {
-  as_user(name).with_login(anonymous().post("/join", "name={name}&password={name}+password", :form))
-}
-
-fn try_login(name: Str) -> Reply {
-  anonymous().post("/login", "name={name}&password={name}+password", :form)
-}
-
-fn log_in(name: Str) -> TestClient { as_user(name).with_login(try_login(name)) }
 
 fn restart_with_manager(name: Str) {
   start(["MANAGER_NAME={name}", "MANAGER_PASSWORD={name} password"])
@@ -34,7 +32,8 @@ test "a manager adds, changes and removes an orchard, and a crash loses nothing"
     meg = log_in("meg")
     body = json.encode(river_block)
     id = meg.post("/orchards", body).text_at("id")
-    expect meg.put("/orchards/{id}", body.replace("76", "80")).status() == 200
+    expect meg.put("/orchards/{id}", json.encode(Orchard { ..river_block, mean_mm: 80 })).status()
+      == 200
 
     kill()
     start([])
@@ -84,22 +83,6 @@ test "a buyer who makes no sense is refused" {
   })
 }
 
-// Adds an orchard and a buyer, and returns a request for the fixtures' `short_season`.
-fn season_body(manager: TestClient, days: Size = 3) -> Text {
-  orchard = manager.post("/orchards", json.encode(river_block)).text_at("id")
-  buyer = manager.post("/buyers", json.encode(grocer)).text_at("id")
-  picking = `{"orchard":"ORCHARD","oranges":200}`.replace("ORCHARD", orchard)
-  orders = `{"buyer":"BUYER","cartons":8,"last_day":2,"bonus":10},`
-    + `{"buyer":"BUYER","cartons":30,"first_day":3,"bonus":50}`
-  `{"name":"Early navels","seed":7,"days":[DAYS],"orders":[ORDERS]}`
-    .replace("DAYS", List.filled(days, picking).join(","))
-    .replace("ORDERS", orders.replace("BUYER", buyer))
-}
-
-fn add_season(manager: TestClient) -> Text {
-  manager.post("/seasons", season_body(manager)).text_at("id")
-}
-
 test "a player sees a season's days and orders, but not what would give its fruit away" {
   with_server(() => {
     (id, ann) = (add_season(log_in("meg")), sign_up("ann"))
@@ -118,8 +101,14 @@ test "a season has the settings that its manager gave" {
     meg = log_in("meg")
     equipment = `{"outlets":2,"packers":3,"packing_ticks":4,"table_size":5,"max_laps":6,`
       + `"storage_size":7,"shelf_days":8}`
-    options = `"sample_size":9,"juice_price":0.10,"equipment":` + equipment
-    id = meg.post("/seasons", season_body(meg).replace(`"seed":7`, options)).text_at("id")
+    body = SeasonBody {
+      ..prepare_season(meg),
+      sample_size: 9,
+      juice_price: 0.10,
+      equipment: json.decode<Map<Text, Int>>(equipment),
+    }
+
+    id = post_season(meg, body).text_at("id")
     season = meg.get("/seasons/{id}")
     expect season.int_at("sample_size") == 9 and season.json_at("juice_price") == "0.10"
     expect season.json_at("equipment") == equipment
@@ -139,44 +128,36 @@ test "a season outlives its orchards and buyers" {
   })
 }
 
+// Sends a season with one mistake in it, and returns the field that's blamed.
+fn field_at_fault(manager: TestClient, make_mistake: fn(edit SeasonBody)) -> Text {
+  var body = prepare_season(manager)
+  make_mistake(edit body)
+  reply = post_season(manager, body)
+  expect reply.status() == 400
+  reply.text_at("field")
+}
+
 test "a season that makes no sense is refused, and the reply says where" {
   with_server(() => {
     meg = log_in("meg")
-    body = season_body(meg)
-    mistakes = [
-      (`"orchard":"`, `"orchard":"x`, "days[0].orchard"),
-      (`"buyer":"`, `"buyer":"x`, "orders[0].buyer"),
-      (`"oranges":200`, `"oranges":10001`, "days[0].oranges"),
-      (`"last_day":2`, `"last_day":4`, "orders[0]"),
-      (`"first_day":3`, `"first_day":4`, "orders[1]"),
-      (`"seed":7`, `"equipment":{"max_laps":0}`, "equipment.max_laps"),
-    ]
-
-    for (good, bad, field) in mistakes {
-      reply = meg.post("/seasons", body.replace(good, bad))
-      expect reply.status() == 400 and reply.text_at("field") == field
-    }
+    expect field_at_fault(meg, body => body.days[0].orchard = "x") == "days[0].orchard"
+    expect field_at_fault(meg, body => body.orders[0].buyer = "x") == "orders[0].buyer"
+    expect field_at_fault(meg, body => body.days[0].oranges = 10_001) == "days[0].oranges"
+    expect field_at_fault(meg, body => body.orders[0].last_day = 4) == "orders[0]"
+    expect field_at_fault(meg, body => body.orders[1].first_day = 4) == "orders[1]"
+    expect field_at_fault(meg, body => body.equipment["max_laps"] = 0) == "equipment.max_laps"
   })
 }
 
 test "a season may have 100 orders, and no more" {
   with_server(() => {
     meg = log_in("meg")
-    body = season_body(meg)
-    order = json.object()
-      .put("buyer", meg.get("/buyers").text_at("items.0.id"))
-      .put("cartons", 1)
-      .finish()
-    for (added, status) in [(98, 201), (99, 400)] {
-      longer = body.replace(`"orders":[`, `"orders":[` + "{order},".repeat(added))
-      expect meg.post("/seasons", longer).status() == status
+    body = prepare_season(meg)
+    for (count, status) in [(100, 201), (101, 400)] {
+      orders = List.filled(count, body.orders[0])
+      expect post_season(meg, SeasonBody { ..body, orders }).status() == status
     }
   })
-}
-
-// Returns the game's path.
-fn start_game(player: TestClient, season: Str) -> Text {
-  "/games/{player.post("/games", json.object().put("season", season).finish()).text_at("id")}"
 }
 
 test "every player gets the same sample, however often they look" {
@@ -207,8 +188,8 @@ test "a sample shows each orange under its own grade" {
 test "two seasons that are given no seed have different fruit" {
   with_server(() => {
     meg = log_in("meg")
-    body = season_body(meg).replace(`"seed":7,`, "")
-    paths = List.filled_by(2, _ => start_game(meg, meg.post("/seasons", body).text_at("id")))
+    body = SeasonBody { ..prepare_season(meg), seed: none }
+    paths = List.filled_by(2, _ => start_game(meg, post_season(meg, body).text_at("id")))
     expect meg.get(paths[0]).json_at("today") != meg.get(paths[1]).json_at("today")
   })
 }
@@ -233,20 +214,15 @@ test "a season can be deleted only when it has no games" {
     expect meg.delete("/seasons/{season}").status() == 409
     expect ann.delete(game).status() == 204
     expect meg.delete("/seasons/{season}").status() == 204
-    expect ann.post("/games", json.object().put("season", season).finish()).status() == 400
+    expect game_request(ann, season).send().status() == 400
   })
 }
-
-const packing =
-  `{"boundaries_mm":[70,80],"outlets":[{"job":"pack","band":2,"order":1,"packers":10}]}`
-
-const storing = `{"boundaries_mm":[70,80],"outlets":[{"job":"store","band":2,"grade":"fancy"}]}`
 
 test "a player plays a season through, and a crash loses nothing" {
   with_server(() => {
     ann = sign_up("ann")
     game = start_game(ann, add_season(log_in("meg")))
-    first = ann.post("{game}/shifts/1", storing)
+    first = ann.post("{game}/shifts/1", storing_body)
     stored = first.int_at("oranges.stored")
     expect first.status() == 201 and stored > 0
 
@@ -256,7 +232,7 @@ test "a player plays a season through, and a crash loses nothing" {
     expect ann.get(game).int_at("storage.size") == stored
     expect ann.get("{game}/shifts/2/oranges").status() == 404
 
-    second = ann.post("{game}/shifts/2", packing)
+    second = ann.post("{game}/shifts/2", packing_body)
     expect second.text_at("orders.0.status") == "filled"
     expect second.json_at("earned_from.cartons") == "36.00"
       and second.json_at("earned_from.bonuses") == "10.00"
@@ -264,10 +240,10 @@ test "a player plays a season through, and a crash loses nothing" {
     expect oranges.int_at("cartons.size") == 8 and oranges.int_at("cartons.7.oranges.size") == 10
     expect oranges.int_at("storage.size") == 0 and oranges.int_at("juice.size") == stored + 200 - 80
 
-    expect ann.post("{game}/shifts/3", storing).status() == 201
+    expect ann.post("{game}/shifts/3", storing_body).status() == 201
     expect ann.get(game).json_at("today") == "null"
     expect ann.get(game).text_at("orders.1.status") == "missed"
-    expect ann.post("{game}/shifts/4", storing).text_at("error") == "season_over"
+    expect ann.post("{game}/shifts/4", storing_body).text_at("error") == "season_over"
   })
 }
 
@@ -277,8 +253,9 @@ fn money_at(reply: Reply, path: Str) -> Money {
 
 // The proofs stop at what's saved. This checks the same of what's sent.
 test "a game shows the sum of its reports, and the same plans give each player the same game" {
-  early_plans = [each(packing, storing), each(packing, storing)]
-  plans: List<Text> = [early_plans[0], early_plans[1], packing.replace(`"order":1`, `"order":2`)]
+  early_plans = [each(packing_body, storing_body), each(packing_body, storing_body)]
+  last_plan = json.encode(plan_of([pack(2, 2, packers: 10)]))
+  plans: List<Text> = [early_plans[0], early_plans[1], last_plan]
   with_server(() => {
     (meg, players) = (log_in("meg"), [sign_up("ann"), sign_up("bo")])
     season = add_season(meg)
@@ -306,28 +283,17 @@ test "a game shows the sum of its reports, and the same plans give each player t
   })
 }
 
-// Each has some text of `packing`, a mistake to put in its place, and the field that's then at
-// fault.
-const plan_mistakes: List<(Text, Text, Text)> = [
-  ("[70,80]", "[80,70]", "boundaries_mm"),
-  (`"band":2`, `"band":4`, "outlets[0].band"),
-  (`"order":1`, `"order":2`, "outlets[0].order"),
-  (`"packers":10`, `"packers":0`, "outlets[0].packers"),
-  (`"packers":10`, `"packers":11`, "outlets"),
-  ("}]", `},{"job":"store","band":1,"grade":"cull"}]`, "outlets[1].grade"),
-]
-
 test "a bad plan or the wrong day is refused, and the game is as it was" {
   with_server(() => {
     ann = sign_up("ann")
     game = start_game(ann, add_season(log_in("meg")))
     before = ann.get(game).body
     for (good, bad, field) in plan_mistakes {
-      reply = ann.post("{game}/shifts/1", packing.replace(good, bad))
+      reply = ann.post("{game}/shifts/1", packing_body.replace(good, bad))
       expect reply.status() == 400 and reply.text_at("field") == field
     }
 
-    expect ann.post("{game}/shifts/2", packing).text_at("error") == "wrong_day"
+    expect ann.post("{game}/shifts/2", packing_body).text_at("error") == "wrong_day"
     expect ann.get(game).body == before
   })
 }
@@ -335,12 +301,13 @@ test "a bad plan or the wrong day is refused, and the game is as it was" {
 test "a player is told that the longest season is over" {
   with_server(() => {
     (meg, ann) = (log_in("meg"), sign_up("ann"))
-    game = start_game(ann, meg.post("/seasons", season_body(meg, days: 30)).text_at("id"))
+    longest = Season { ..short_season, days: List.filled(30, short_season.days[0]) }
+    game = start_game(ann, add_season(meg, longest))
     for number in 1..=30 {
-      expect ann.post("{game}/shifts/{number}", storing).status() == 201
+      expect ann.post("{game}/shifts/{number}", storing_body).status() == 201
     }
 
-    reply = ann.post("{game}/shifts/31", storing)
+    reply = ann.post("{game}/shifts/31", storing_body)
     expect reply.status() == 409 and reply.text_at("error") == "season_over"
   })
 }
@@ -351,14 +318,14 @@ test "any day but the next gets 409, and the reason" (asked: Int) {
     game = start_game(ann, add_season(log_in("meg")))
     for today in 1..=3 {
       if asked != today {
-        wrong = ann.post("{game}/shifts/{asked}", storing)
+        wrong = ann.post("{game}/shifts/{asked}", storing_body)
         expect wrong.status() == 409 and wrong.text_at("message") == "the next shift is day {today}"
       }
 
-      expect ann.post("{game}/shifts/{today}", storing).status() == 201
+      expect ann.post("{game}/shifts/{today}", storing_body).status() == 201
     }
 
-    late = ann.post("{game}/shifts/{asked}", storing)
+    late = ann.post("{game}/shifts/{asked}", storing_body)
     expect late.status() == 409 and late.text_at("error") == "season_over"
   })
 }
@@ -367,38 +334,19 @@ test "a manager can look at a shift but not play one, and another player can do 
   with_server(() => {
     (meg, ann, bo) = (log_in("meg"), sign_up("ann"), sign_up("bo"))
     shift = "{start_game(ann, add_season(meg))}/shifts/1"
-    expect meg.post(shift, packing).status() == 404 and bo.post(shift, packing).status() == 404
-    expect ann.post(shift, packing).status() == 201
+    expect meg.post(shift, packing_body).status() == 404
+      and bo.post(shift, packing_body).status() == 404
+    expect ann.post(shift, packing_body).status() == 201
     for path in [shift, "{shift}/oranges"] {
       expect meg.get(path).status() == 200 and bo.get(path).status() == 404
     }
   })
 }
 
-const idle = `{"boundaries_mm":[],"outlets":[]}`
-
-// Each day has that many fancy oranges of 75 mm. One order wants 50 of them.
-fn even_season_body(manager: TestClient, days: [Int]) -> Text {
-  orchard = `{"name":"Even","mean_mm":75,"spread_mm":0,"fancy_percent":100,"choice_percent":0}`
-  buyer = `{"name":"Grocer","carton_price":10,`
-    + `"carton":{"grade":"fancy","count":10,"min_mm":60,"max_mm":90}}`
-  orchard_id = manager.post("/orchards", orchard).text_at("id")
-  buyer_id = manager.post("/buyers", buyer).text_at("id")
-  pickings =
-    days.map(oranges => json.object().put("orchard", orchard_id).put("oranges", oranges).finish())
-  `{"name":"Even","orders":[{"buyer":"BUYER","cartons":5,"bonus":20}],"days":[DAYS]}`
-    .replace("BUYER", buyer_id)
-    .replace("DAYS", pickings.join(","))
-}
-
-fn add_even_season(manager: TestClient) -> Text {
-  manager.post("/seasons", even_season_body(manager, days: [100, 100])).text_at("id")
-}
-
 test "a debrief is for the player and the managers, from the last day until the game is deleted" {
   with_server(() => {
     (meg, ann, bob) = (log_in("meg"), sign_up("ann"), sign_up("bob"))
-    game = start_game(ann, add_even_season(meg))
+    game = start_game(ann, add_season(meg, two_days))
     path = "{game}/debrief"
     for number in 1..=2 {
       for early in [ann.get(path), meg.get(path)] {
@@ -406,7 +354,7 @@ test "a debrief is for the player and the managers, from the last day until the 
       }
 
       expect bob.get(path).status() == 404
-      expect ann.post("{game}/shifts/{number}", idle).int_at("juice.lost") == 50
+      expect ann.post("{game}/shifts/{number}", idle_body).int_at("juice.lost") == 50
     }
 
     view = ann.get(game).body
@@ -433,21 +381,14 @@ test "a debrief is for the player and the managers, from the last day until the 
   })
 }
 
-// One day has 36 oranges, which two outlets would take in turn. The order wants 30 of them.
-fn add_season_of_turns(manager: TestClient) -> Text {
-  body = even_season_body(manager, days: [36])
-    .replace(`"cartons":5`, `"cartons":3`)
-    .replace(`"name":"Even"`, `"name":"Turns","equipment":{"table_size":1,"packing_ticks":2}`)
-  manager.post("/seasons", body).text_at("id")
-}
-
-const two_outlets = `{"boundaries_mm":[],"outlets":[`
-  + `{"job":"pack","band":1,"order":1,"packers":1},{"job":"pack","band":1,"order":1,"packers":1}]}`
-
 test "a combined carton fills an order, earns its bonus and counts in the debrief" {
+  // The two outlets take the oranges in turn, so each is left with a part carton of 8.
+  equipment = Equipment { table_size: 1, packing_ticks: 2 }
+  season = season_of([picking(36)], [order_for(3, bonus: 20)], equipment)
+  two_outlets = json.encode(Plan { boundaries_mm: [], outlets: [pack(1, 1), pack(1, 1)] })
   with_server(() => {
     ann = sign_up("ann")
-    game = start_game(ann, add_season_of_turns(log_in("meg")))
+    game = start_game(ann, add_season(log_in("meg"), season))
     report = ann.post("{game}/shifts/1", two_outlets)
     expect report.text_at("orders.0.status") == "filled" and report.json_at("earned") == "50.12"
     expect report.text_at("losses.0.cause") == "part_carton"
@@ -469,9 +410,10 @@ test "the manager sees who has earned most, but not a player who has left" {
   with_server(() => {
     meg = log_in("meg")
     season = add_season(meg)
-    for (name, packers) in [("ann", "1"), ("bo", "10"), ("cy", "2")] {
+    for (name, packers) in [("ann", 1), ("bo", 10), ("cy", 2)] {
       player = sign_up(name)
-      _ = player.post("{start_game(player, season)}/shifts/1", packing.replace("10", packers))
+      plan = json.encode(plan_of([pack(2, 1, packers)]))
+      _ = player.post("{start_game(player, season)}/shifts/1", plan)
     }
 
     standings = "/seasons/{season}/standings"
@@ -490,7 +432,7 @@ test "all of a player's games go when they leave, even if the power fails meanwh
     (meg, ann, bo) = (log_in("meg"), sign_up("ann"), sign_up("bo"))
     season = add_season(meg)
     for player in [ann, ann, bo, ann] {
-      expect player.post("{start_game(player, season)}/shifts/1", storing).status() == 201
+      expect player.post("{start_game(player, season)}/shifts/1", storing_body).status() == 201
     }
 
     expect ann.delete("/me").status() == 204
@@ -515,7 +457,7 @@ test "the only manager can't leave, and loses nothing by asking" {
   with_server(() => {
     meg = log_in("meg")
     shift = "{start_game(meg, add_season(meg))}/shifts/1"
-    report = meg.post(shift, packing)
+    report = meg.post(shift, packing_body)
 
     refusal = meg.delete("/me")
     expect refusal.status() == 409 and refusal.text_at("error") == "last_manager"
@@ -570,8 +512,6 @@ test "when the last two managers ask to leave at once, exactly one goes" {
   })
 }
 
-fn id_of(player: TestClient) -> Text { player.get("/me").text_at("id") }
-
 test "a manager lists every account, a page at a time" {
   with_server(() => {
     (meg, ann, bob) = (log_in("meg"), sign_up("ann"), sign_up("bob"))
@@ -603,21 +543,17 @@ test "the next page of accounts misses nobody, whoever has left since the last" 
   })
 }
 
-// Returns one field of each item on a page.
-fn listed(page: Reply, field: Str) -> List<Text> {
-  List.filled_by(page.int_at("items.size"), at => page.text_at("items.{at}.{field}"))
-}
-
-fn account_path(player: TestClient) -> Text { "/players/{id_of(player)}" }
-
 test "a removed player is shut out at once, and their games go, but nobody else's" {
   with_server(() => {
     (meg, ann, bob) = (log_in("meg"), sign_up("ann"), sign_up("bob"))
     (season, anns_account, spare) = (add_season(meg), account_path(ann), log_in("ann"))
     anns_games = List.filled_by(2, _ => start_game(ann, season))
-    for game in anns_games { expect ann.post("{game}/shifts/1", packing).status() == 201 }
+    for game in anns_games {
+      expect ann.post("{game}/shifts/1", packing_body).status() == 201
+    }
+
     bobs_game = start_game(bob, season)
-    (report, view) = (bob.post("{bobs_game}/shifts/1", packing), bob.get(bobs_game))
+    (report, view) = (bob.post("{bobs_game}/shifts/1", packing_body), bob.get(bobs_game))
 
     expect meg.delete(anns_account).status() == 204
     expect ann.get("/me").status() == 401 and spare.get("/me").status() == 401
@@ -698,8 +634,8 @@ test "a player who is removed while playing leaves no game behind" {
     season = add_season(meg)
     calls = [
       meg.new_request("DELETE", account_path(ann), ""),
-      ann.new_request("POST", "/games", json.object().put("season", season).finish()),
-      ann.new_request("POST", "{start_game(ann, season)}/shifts/1", storing),
+      game_request(ann, season),
+      ann.new_request("POST", "{start_game(ann, season)}/shifts/1", storing_body),
     ]
 
     statuses = simulate(only: [], () => tasks.map_index(3, at => calls[at].send().status()))
@@ -714,7 +650,7 @@ test "whatever fails, a removal takes a player and all of their games, or change
     (meg, ann, bob) = (log_in("meg"), sign_up("ann"), sign_up("bob"))
     (season, anns_account) = (add_season(meg), account_path(ann))
     for player in [ann, bob, ann] {
-      expect player.post("{start_game(player, season)}/shifts/1", storing).status() == 201
+      expect player.post("{start_game(player, season)}/shifts/1", storing_body).status() == 201
     }
 
     reply = simulate(() => {
@@ -804,7 +740,7 @@ test "when two plans race for one day, only one is played" {
   with_server(() => {
     ann = sign_up("ann")
     game = start_game(ann, add_season(log_in("meg")))
-    plans = [packing, storing]
+    plans = [packing_body, storing_body]
     replies =
       simulate(only: [], () => tasks.map_index(2, at => ann.post("{game}/shifts/1", plans[at])))
     by_status = replies.sorted_by(reply => reply.status())
@@ -817,10 +753,10 @@ test "when two plans race for one day, only one is played" {
 test "a debrief that races the last shift or a deletion shows all of the game or none" {
   with_server(() => {
     (meg, ann) = (log_in("meg"), sign_up("ann"))
-    game = start_game(ann, add_even_season(meg))
-    expect ann.post("{game}/shifts/1", idle).status() == 201
+    game = start_game(ann, add_season(meg, two_days))
+    expect ann.post("{game}/shifts/1", idle_body).status() == 201
     look = meg.new_request("GET", "{game}/debrief", "")
-    finishing = [look, ann.new_request("POST", "{game}/shifts/2", idle)]
+    finishing = [look, ann.new_request("POST", "{game}/shifts/2", idle_body)]
     deleting = [look, ann.new_request("DELETE", game, "")]
 
     simulate(only: [], () => {
@@ -838,21 +774,14 @@ test "a game can't start in a season that's being deleted" {
   with_server(() => {
     (meg, ann) = (log_in("meg"), sign_up("ann"))
     season = add_season(meg)
-    body = json.object().put("season", season).finish()
-    statuses = simulate(only: [], () => tasks.map_index(2, at => {
-      if at == 0 {
-        ann.post("/games", body).status()
-      } else {
-        meg.delete("/seasons/{season}").status()
-      }
-    }))
-
+    calls = [game_request(ann, season), meg.new_request("DELETE", "/seasons/{season}", "")]
+    statuses = simulate(only: [], () => tasks.map_index(2, at => calls[at].send().status()))
     expect statuses == [201, 409] or statuses == [400, 204]
   })
 }
 
 fn play_first_day(player: TestClient, game: Str) -> Reply {
-  player.with_header("idempotency-key", "day-1").post("{game}/shifts/1", packing)
+  player.with_header("idempotency-key", "day-1").post("{game}/shifts/1", packing_body)
 }
 
 test "whatever fails, an acknowledged shift is kept and a retry doesn't pay twice" {
@@ -879,9 +808,9 @@ fn set_up_player(name: Str) -> Customer {
   (player, spare, meg) = (sign_up(name), log_in(name), log_in("meg"))
   season = add_season(meg)
   game = start_game(player, season)
-  _ = player.post("{game}/shifts/1", storing)
+  _ = player.post("{game}/shifts/1", storing_body)
   finished = start_game(player, season)
-  for number in 1..=3 { _ = player.post("{finished}/shifts/{number}", storing) }
+  for number in 1..=3 { _ = player.post("{finished}/shifts/{number}", storing_body) }
   _ = player.get("{finished}/debrief")
   _ = meg.put("/buyers/{meg.get("/buyers").text_at("items.0.id")}", json.encode(grocer))
   Customer {
@@ -919,35 +848,30 @@ test "another player can't tell that Ann has started a game" {
   set_time_limit(5m)
   two_worlds.run(with_server, worlds => {
     (ann, bo) = (sign_up("ann"), sign_up("bo"))
-    body = json.object().put("season", add_season(log_in("meg"))).finish()
-    _ = worlds.secretly(owner: ann, outsiders: [bo, anonymous()], () => ann.post("/games", body))
+    request = game_request(ann, add_season(log_in("meg")))
+    _ = worlds.secretly(owner: ann, outsiders: [bo, anonymous()], () => request.send())
   })
 }
 
 // Day 1 has two oranges. Day 2 has 200, of which a sample shows one. A carton holds one.
-fn add_sparse_season(manager: TestClient, seed: Int, orchard: Orchard) -> Reply {
-  orchard_id = manager.post("/orchards", json.encode(orchard)).text_at("id")
+fn sparse_season(seed: Int, orchard: Orchard) -> Season {
   buyer = Buyer { ..grocer, carton: CartonSpec { ..grocer.carton, count: 1, max_off_size: 0 } }
-  buyer_id = manager.post("/buyers", json.encode(buyer)).text_at("id")
-  body = `{"name":"Sparse","seed":SEED,"sample_size":1,"orders":[{"buyer":"BUYER","cartons":8}],`
-    + `"days":[{"orchard":"ORCHARD","oranges":2},{"orchard":"ORCHARD","oranges":200}]}`
-  manager.post(
-    "/seasons",
-    body.replace("SEED", "{seed}").replace("ORCHARD", orchard_id).replace("BUYER", buyer_id),
-  )
+  order = Order { buyer, cartons: 8, first_day: 1, last_day: 2, bonus: 0 }
+  days = [2, 200].map(oranges => Picking { orchard, oranges })
+  Season { ..season_of(days, [order]), seed, sample_size: 1 }
 }
 
 test "another player can't tell that Ann has played a shift, even by playing the same one" {
   set_time_limit(5m)
   two_worlds.run(with_server, worlds => {
-    all_fancy = Orchard { ..river_block, fancy_percent: 100, choice_percent: 0 }
-    season = add_sparse_season(log_in("meg"), 7, all_fancy).text_at("id")
+    orchard = Orchard { ..river_block, fancy_percent: 100, choice_percent: 0 }
+    season = add_season(log_in("meg"), sparse_season(7, orchard))
     (ann, bo) = (sign_up("ann"), sign_up("bo"))
     (anns_game, bos_game) = (start_game(ann, season), start_game(bo, season))
 
     // This ships a carton and stores an orange, in case players were to share orders or the
     // storage.
-    plan = packing.replace("}]", `},{"job":"store","band":3,"grade":"fancy"}]`)
+    plan = json.encode(plan_of([pack(2, 1, packers: 10), store_at(3, :fancy)]))
     played = worlds.secretly(
       owner: ann,
       outsiders: [bo, anonymous()],
@@ -981,15 +905,15 @@ test "a player can't tell two seeds or two orchards apart, until they see differ
       season = worlds.secretly_either(
         owner: meg,
         outsiders: [ann, anonymous()],
-        () => add_sparse_season(meg, 7, river_block),
-        () => add_sparse_season(meg, other_seed, other_block),
+        () => post_season(meg, prepare_season(meg, sparse_season(7, river_block))),
+        () => post_season(meg, prepare_season(meg, sparse_season(other_seed, other_block))),
       )
 
       game = start_game(ann, season.text_at("id"))
-      expect ann.post("{game}/shifts/2", packing).status() == 409
-      expect ann.post("{game}/shifts/1", storing).status() == 201
+      expect ann.post("{game}/shifts/2", packing_body).status() == 409
+      expect ann.post("{game}/shifts/1", storing_body).status() == 201
       for (good, bad, _) in plan_mistakes {
-        expect ann.post("{game}/shifts/2", packing.replace(good, bad)).status() == 400
+        expect ann.post("{game}/shifts/2", packing_body.replace(good, bad)).status() == 400
       }
     },
     except: ["POST /games/:id/shifts/:day"],

@@ -1,7 +1,7 @@
 // Seasons and whole games, for the tests of what a player is told about them.
 import random
 import ./debrief { Debrief, Ledger }
-import ./fixtures { pack, river_block, store_at }
+import ./fixtures { pack, picking, river_block, store_at }
 import ./fruit { Day, GoodGrade, Millimetres, Orchard }
 import ./game { Game, Shift }
 import ./leftovers { Cause }
@@ -50,6 +50,10 @@ pub fn season_of(
 ) -> Season {
   Season { name: "Navels", seed: 1, equipment, sample_size: 30, juice_price: 0.02, days, orders }
 }
+
+// Either day has twice the fruit that the one order wants.
+pub const two_days =
+  season_of(List.filled(2, picking(100)), [order_for(5, (1, 2), bonus: 20)], fast_packers)
 
 // This is demo/season.sh's, with seed 1.
 pub fn demo_season() -> Season {
