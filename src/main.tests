@@ -11,153 +11,19 @@ import ./market { Buyer, CartonSpec, Money, Order }
 import ./plan { Equipment, Plan }
 import ./sample_games { order_for, season_of, two_days }
 import ./scenes {
-  SeasonBody, account_path, add_season, game_request, id_of, idle_body, listed, log_in,
-  packing_body, plan_mistakes, post_season, prepare_season, sign_up, start_game, storing_body,
-  try_login,
+  account_path, add_season, game_request, id_of, idle_body, listed, log_in, packing_body,
+  plan_mistakes, post_season, prepare_season, sign_up, start_game, storing_body, try_login,
 }
 import ./season { Picking, Season }
 
 with scenarios
 
-fn with_server(scene: fn()) {
+pub fn with_server(scene: fn()) {
   scenarios.run(main, settings: ["MANAGER_NAME=meg", "MANAGER_PASSWORD=meg password"], scene)
 }
 
-fn restart_with_manager(name: Str) {
+pub fn restart_with_manager(name: Str) {
   start(["MANAGER_NAME={name}", "MANAGER_PASSWORD={name} password"])
-}
-
-test "a manager adds, changes and removes an orchard, and a crash loses nothing" {
-  with_server(() => {
-    meg = log_in("meg")
-    body = json.encode(river_block)
-    id = meg.post("/orchards", body).text_at("id")
-    expect meg.put("/orchards/{id}", json.encode(Orchard { ..river_block, mean_mm: 80 })).status()
-      == 200
-
-    kill()
-    start([])
-    expect meg.get("/orchards").int_at("items.0.mean_mm") == 80
-    expect meg.delete("/orchards/{id}").status() == 204
-    expect meg.put("/orchards/{id}", body).status() == 404
-    expect meg.get("/orchards").int_at("items.size") == 0
-  })
-}
-
-test "an orchard that makes no sense is refused" {
-  with_server(() => {
-    meg = log_in("meg")
-    for (good, bad) in [("60", "71"), ("76", "0"), ("River Block", " ")] {
-      expect meg.post("/orchards", json.encode(river_block).replace(good, bad)).status() == 400
-    }
-  })
-}
-
-test "a manager adds, changes and removes a buyer" {
-  with_server(() => {
-    meg = log_in("meg")
-    body = json.encode(grocer)
-    id = meg.post("/buyers", body).text_at("id")
-    expect meg.put("/buyers/{id}", body.replace("fancy", "choice")).status() == 200
-    expect meg.get("/buyers").text_at("items.0.carton.grade") == "choice"
-    expect meg.delete("/buyers/{id}").status() == 204
-    expect meg.delete("/buyers/{id}").status() == 404
-  })
-}
-
-test "a buyer who makes no sense is refused" {
-  with_server(() => {
-    meg = log_in("meg")
-    mistakes = [
-      ("fancy", "cull"),
-      (`"count":10`, `"count":0`),
-      (`"min_mm":70`, `"min_mm":80`),
-      (`"max_off_size":1`, `"max_off_size":10`),
-      ("4.50", "-4.50"),
-      ("4.50", "4.505"),
-    ]
-
-    for (good, bad) in mistakes {
-      expect meg.post("/buyers", json.encode(grocer).replace(good, bad)).status() == 400
-    }
-  })
-}
-
-test "a player sees a season's days and orders, but not what would give its fruit away" {
-  with_server(() => {
-    (id, ann) = (add_season(log_in("meg")), sign_up("ann"))
-    expect ann.get("/seasons").text_at("items.0.id") == id
-
-    season = ann.get("/seasons/{id}")
-    expect season.text_at("days.2.orchard") == "River Block"
-    expect season.int_at("orders.0.first_day") == 1 and season.int_at("orders.1.last_day") == 3
-    expect season.int_at("orders.1.buyer.carton.count") == 10
-    expect not season.contains("seed") and not season.contains("mean_mm")
-  })
-}
-
-test "a season has the settings that its manager gave" {
-  with_server(() => {
-    meg = log_in("meg")
-    equipment = `{"outlets":2,"packers":3,"packing_ticks":4,"table_size":5,"max_laps":6,`
-      + `"storage_size":7,"shelf_days":8}`
-    body = SeasonBody {
-      ..prepare_season(meg),
-      sample_size: 9,
-      juice_price: 0.10,
-      equipment: json.decode<Map<Text, Int>>(equipment),
-    }
-
-    id = post_season(meg, body).text_at("id")
-    season = meg.get("/seasons/{id}")
-    expect season.int_at("sample_size") == 9 and season.json_at("juice_price") == "0.10"
-    expect season.json_at("equipment") == equipment
-  })
-}
-
-test "a season outlives its orchards and buyers" {
-  with_server(() => {
-    meg = log_in("meg")
-    id = add_season(meg)
-    before = meg.get("/seasons/{id}").body
-    for path in ["/orchards", "/buyers"] {
-      expect meg.delete("{path}/{meg.get(path).text_at("items.0.id")}").status() == 204
-    }
-
-    expect meg.get("/seasons/{id}").body == before
-  })
-}
-
-// Sends a season with one mistake in it, and returns the field that's blamed.
-fn field_at_fault(manager: TestClient, make_mistake: fn(edit SeasonBody)) -> Text {
-  var body = prepare_season(manager)
-  make_mistake(edit body)
-  reply = post_season(manager, body)
-  expect reply.status() == 400
-  reply.text_at("field")
-}
-
-test "a season that makes no sense is refused, and the reply says where" {
-  with_server(() => {
-    meg = log_in("meg")
-    expect field_at_fault(meg, body => body.days[0].orchard = "x") == "days[0].orchard"
-    expect field_at_fault(meg, body => body.orders[0].buyer = "x") == "orders[0].buyer"
-    expect field_at_fault(meg, body => body.days[0].oranges = 10_001) == "days[0].oranges"
-    expect field_at_fault(meg, body => body.orders[0].last_day = 4) == "orders[0]"
-    expect field_at_fault(meg, body => body.orders[1].first_day = 4) == "orders[1]"
-    expect field_at_fault(meg, body => body.equipment["max_laps"] = 0) == "equipment.max_laps"
-  })
-}
-
-test "a season may have 100 orders, and no more" {
-  with_server(() => {
-    meg = log_in("meg")
-    body = prepare_season(meg)
-    for (count, status) in [(100, 201), (101, 400)] {
-      orders = List.filled(count, body.orders[0])
-      expect post_season(meg, SeasonBody { ..body, orders }).status() == status
-    }
-  })
 }
 
 test "every player gets the same sample, however often they look" {
@@ -185,15 +51,6 @@ test "a sample shows each orange under its own grade" {
   })
 }
 
-test "two seasons that are given no seed have different fruit" {
-  with_server(() => {
-    meg = log_in("meg")
-    body = SeasonBody { ..prepare_season(meg), seed: none }
-    paths = List.filled_by(2, _ => start_game(meg, post_season(meg, body).text_at("id")))
-    expect meg.get(paths[0]).json_at("today") != meg.get(paths[1]).json_at("today")
-  })
-}
-
 test "a manager can look at a game, but only its player can delete it" {
   with_server(() => {
     (meg, ann, bo) = (log_in("meg"), sign_up("ann"), sign_up("bo"))
@@ -203,18 +60,6 @@ test "a manager can look at a game, but only its player can delete it" {
       and bo.get("/games").int_at("items.size") == 0
     expect meg.delete(game).status() == 404 and bo.delete(game).status() == 404
     expect ann.delete(game).status() == 204 and ann.get(game).status() == 404
-  })
-}
-
-test "a season can be deleted only when it has no games" {
-  with_server(() => {
-    (meg, ann) = (log_in("meg"), sign_up("ann"))
-    season = add_season(meg)
-    game = start_game(ann, season)
-    expect meg.delete("/seasons/{season}").status() == 409
-    expect ann.delete(game).status() == 204
-    expect meg.delete("/seasons/{season}").status() == 204
-    expect game_request(ann, season).send().status() == 400
   })
 }
 
