@@ -14,6 +14,7 @@ import server/saved_state_disk
 import ./access
 import ./accounts
 import ./buyers
+import ./debriefs
 import ./fruit
 import ./game
 import ./games
@@ -50,6 +51,7 @@ fn add_routes(edit router: http.Router<Text>) {
   seasons.add_routes(edit router)
   games.add_routes(edit router)
   shifts.add_routes(edit router)
+  debriefs.add_routes(edit router)
   router.health("/healthz", () => true)
 }
 
