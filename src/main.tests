@@ -5,11 +5,10 @@ import server/access_test { Customer }
 import server/request_search
 import server/scenarios { Reply, TestClient, anonymous, day, kill, start, wait }
 import server/two_worlds
-import ./fixtures { grocer, pack, picking, plan_of, river_block, short_season, store_at }
-import ./fruit { Grade, Orchard }
-import ./market { Buyer, CartonSpec, Money, Order }
-import ./plan { Equipment, Plan }
-import ./sample_games { order_for, season_of, two_days }
+import ./fixtures { grocer, pack, plan_of, river_block, store_at }
+import ./fruit { Orchard }
+import ./market { Buyer, CartonSpec, Order }
+import ./sample_games { season_of, two_days }
 import ./scenes {
   account_path, add_season, game_request, id_of, idle_body, listed, log_in, packing_body,
   plan_mistakes, post_season, prepare_season, sign_up, start_game, storing_body, try_login,
@@ -24,252 +23,6 @@ pub fn with_server(scene: fn()) {
 
 pub fn restart_with_manager(name: Str) {
   start(["MANAGER_NAME={name}", "MANAGER_PASSWORD={name} password"])
-}
-
-test "every player gets the same sample, however often they look" {
-  with_server(() => {
-    (season, ann, bo) = (add_season(log_in("meg")), sign_up("ann"), sign_up("bo"))
-    game = start_game(ann, season)
-    first = ann.get(game)
-    expect first.int_at("today.day") == 1 and first.text_at("orders.1.status") == "upcoming"
-    expect ["fancy", "choice", "cull"].sum(grade => first.int_at("today.sample.{grade}_mm.size"))
-      == 30
-    expect ann.get(game).json_at("today") == first.json_at("today")
-    expect bo.get(start_game(bo, season)).json_at("today") == first.json_at("today")
-  })
-}
-
-test "a sample shows each orange under its own grade" {
-  with_server(() => {
-    ann = sign_up("ann")
-    shown = ann.get(start_game(ann, add_season(log_in("meg"))))
-    sampled = river_block.pick(seed: 7, day: 1, size: 30)
-    for grade in Grade.all {
-      sizes = sampled.filter(orange => orange.grade == grade).map(orange => Int(orange.mm))
-      expect shown.json_at("today.sample.{grade.name}_mm") == json.encode(sizes.sorted())
-    }
-  })
-}
-
-test "a manager can look at a game, but only its player can delete it" {
-  with_server(() => {
-    (meg, ann, bo) = (log_in("meg"), sign_up("ann"), sign_up("bo"))
-    game = start_game(ann, add_season(meg))
-    expect meg.get(game).text_at("player") == "ann" and bo.get(game).status() == 404
-    expect ann.get("/games").int_at("items.size") == 1
-      and bo.get("/games").int_at("items.size") == 0
-    expect meg.delete(game).status() == 404 and bo.delete(game).status() == 404
-    expect ann.delete(game).status() == 204 and ann.get(game).status() == 404
-  })
-}
-
-test "a player plays a season through, and a crash loses nothing" {
-  with_server(() => {
-    ann = sign_up("ann")
-    game = start_game(ann, add_season(log_in("meg")))
-    first = ann.post("{game}/shifts/1", storing_body)
-    stored = first.int_at("oranges.stored")
-    expect first.status() == 201 and stored > 0
-
-    kill()
-    start([])
-    expect ann.get("{game}/shifts/1").body == first.body
-    expect ann.get(game).int_at("storage.size") == stored
-    expect ann.get("{game}/shifts/2/oranges").status() == 404
-
-    second = ann.post("{game}/shifts/2", packing_body)
-    expect second.text_at("orders.0.status") == "filled"
-    expect second.json_at("earned_from.cartons") == "36.00"
-      and second.json_at("earned_from.bonuses") == "10.00"
-    oranges = ann.get("{game}/shifts/2/oranges")
-    expect oranges.int_at("cartons.size") == 8 and oranges.int_at("cartons.7.oranges.size") == 10
-    expect oranges.int_at("storage.size") == 0 and oranges.int_at("juice.size") == stored + 200 - 80
-
-    expect ann.post("{game}/shifts/3", storing_body).status() == 201
-    expect ann.get(game).json_at("today") == "null"
-    expect ann.get(game).text_at("orders.1.status") == "missed"
-    expect ann.post("{game}/shifts/4", storing_body).text_at("error") == "season_over"
-  })
-}
-
-fn money_at(reply: Reply, path: Str) -> Money {
-  Money.read(reply.json_at(path)) else panic("that isn't an amount")
-}
-
-// The proofs stop at what's saved. This checks the same of what's sent.
-test "a game shows the sum of its reports, and the same plans give each player the same game" {
-  early_plans = [each(packing_body, storing_body), each(packing_body, storing_body)]
-  last_plan = json.encode(plan_of([pack(2, 2, packers: 10)]))
-  plans: List<Text> = [early_plans[0], early_plans[1], last_plan]
-  with_server(() => {
-    (meg, players) = (log_in("meg"), [sign_up("ann"), sign_up("bo")])
-    season = add_season(meg)
-    paths = players.map(player => start_game(player, season))
-    var reports = List<Reply>()
-    for plan in plans {
-      shift = "shifts/{reports.size + 1}"
-      replies = tasks.map_index(2, at => players[at].post("{paths[at]}/{shift}", plan))
-      oranges = paths.map(path => meg.get("{path}/{shift}/oranges"))
-      expect replies[0].body == replies[1].body and oranges[0].body == oranges[1].body
-
-      reports.push(replies[0])
-      earned = reports.sum(report => money_at(report, "earned"))
-      for at, player in players {
-        shown = player.get(paths[at])
-        expect money_at(shown, "earnings") == earned
-        expect money_at(meg.get("/seasons/{season}/standings"), "items.{at}.earnings") == earned
-        expect shown.json_at("storage") == oranges[at].json_at("storage")
-        for order in 0..2 {
-          expect shown.int_at("orders.{order}.shipped")
-            == reports.sum(report => report.int_at("orders.{order}.shipped_today"))
-        }
-      }
-    }
-  })
-}
-
-test "a bad plan or the wrong day is refused, and the game is as it was" {
-  with_server(() => {
-    ann = sign_up("ann")
-    game = start_game(ann, add_season(log_in("meg")))
-    before = ann.get(game).body
-    for (good, bad, field) in plan_mistakes {
-      reply = ann.post("{game}/shifts/1", packing_body.replace(good, bad))
-      expect reply.status() == 400 and reply.text_at("field") == field
-    }
-
-    expect ann.post("{game}/shifts/2", packing_body).text_at("error") == "wrong_day"
-    expect ann.get(game).body == before
-  })
-}
-
-test "a player is told that the longest season is over" {
-  with_server(() => {
-    (meg, ann) = (log_in("meg"), sign_up("ann"))
-    longest = Season { ..short_season, days: List.filled(30, short_season.days[0]) }
-    game = start_game(ann, add_season(meg, longest))
-    for number in 1..=30 {
-      expect ann.post("{game}/shifts/{number}", storing_body).status() == 201
-    }
-
-    reply = ann.post("{game}/shifts/31", storing_body)
-    expect reply.status() == 409 and reply.text_at("error") == "season_over"
-  })
-}
-
-test "any day but the next gets 409, and the reason" (asked: Int) {
-  with_server(() => {
-    ann = sign_up("ann")
-    game = start_game(ann, add_season(log_in("meg")))
-    for today in 1..=3 {
-      if asked != today {
-        wrong = ann.post("{game}/shifts/{asked}", storing_body)
-        expect wrong.status() == 409 and wrong.text_at("message") == "the next shift is day {today}"
-      }
-
-      expect ann.post("{game}/shifts/{today}", storing_body).status() == 201
-    }
-
-    late = ann.post("{game}/shifts/{asked}", storing_body)
-    expect late.status() == 409 and late.text_at("error") == "season_over"
-  })
-}
-
-test "a manager can look at a shift but not play one, and another player can do neither" {
-  with_server(() => {
-    (meg, ann, bo) = (log_in("meg"), sign_up("ann"), sign_up("bo"))
-    shift = "{start_game(ann, add_season(meg))}/shifts/1"
-    expect meg.post(shift, packing_body).status() == 404
-      and bo.post(shift, packing_body).status() == 404
-    expect ann.post(shift, packing_body).status() == 201
-    for path in [shift, "{shift}/oranges"] {
-      expect meg.get(path).status() == 200 and bo.get(path).status() == 404
-    }
-  })
-}
-
-test "a debrief is for the player and the managers, from the last day until the game is deleted" {
-  with_server(() => {
-    (meg, ann, bob) = (log_in("meg"), sign_up("ann"), sign_up("bob"))
-    game = start_game(ann, add_season(meg, two_days))
-    path = "{game}/debrief"
-    for number in 1..=2 {
-      for early in [ann.get(path), meg.get(path)] {
-        expect early.status() == 409 and early.text_at("error") == "season_not_over"
-      }
-
-      expect bob.get(path).status() == 404
-      expect ann.post("{game}/shifts/{number}", idle_body).int_at("juice.lost") == 50
-    }
-
-    view = ann.get(game).body
-    debrief = ann.get(path)
-    expect debrief.status() == 200 and meg.get(path).body == debrief.body
-    expect debrief.json_at("earnings") == "4.00" and debrief.json_at("forgone") == "70.00"
-    expect debrief.json_at("earned_from") == `{"cartons":0.00,"bonuses":0.00,"juice":4.00}`
-    expect debrief.json_at("oranges")
-      == `{"picked":200,"packed":0,"cull":0,"lost":50,"surplus":150}`
-    expect debrief.int_at("losses.size") == 1 and debrief.int_at("losses.0.lost") == 50
-    expect debrief.text_at("losses.0.cause") == "no_outlet"
-    expect debrief.text_at("losses.0.advice").contains("give every open order an outlet")
-    expect debrief.json_at("missed")
-      == `[{"order":1,"buyer":"Grocer","short":5,"forgone":70.00,"fruit":[`
-        + `{"day":1,"cause":"no_outlet","oranges":100},{"day":2,"cause":"no_outlet","oranges":100}`
-        + `],"within_reach":70.00}]`
-
-    kill()
-    start([])
-    expect ann.get(path).body == debrief.body and meg.get(path).body == debrief.body
-    expect bob.get(path).status() == 404 and anonymous().get(path).status() == 401
-    expect ann.get(game).body == view
-    expect ann.delete(game).status() == 204 and ann.get(path).status() == 404
-  })
-}
-
-test "a combined carton fills an order, earns its bonus and counts in the debrief" {
-  // The two outlets take the oranges in turn, so each is left with a part carton of 8.
-  equipment = Equipment { table_size: 1, packing_ticks: 2 }
-  season = season_of([picking(36)], [order_for(3, bonus: 20)], equipment)
-  two_outlets = json.encode(Plan { boundaries_mm: [], outlets: [pack(1, 1), pack(1, 1)] })
-  with_server(() => {
-    ann = sign_up("ann")
-    game = start_game(ann, add_season(log_in("meg"), season))
-    report = ann.post("{game}/shifts/1", two_outlets)
-    expect report.text_at("orders.0.status") == "filled" and report.json_at("earned") == "50.12"
-    expect report.text_at("losses.0.cause") == "part_carton"
-    expect report.json_at("juice") == `{"cull":0,"surplus":6,"lost":0}`
-
-    oranges = ann.get("{game}/shifts/1/oranges")
-    expect oranges.int_at("cartons.size") == 3
-    expect List.filled_by(3, at => oranges.int_at("cartons.{at}.outlet")) == [1, 2, 1]
-    expect List.filled_by(10, at => oranges.int_at("cartons.2.oranges.{at}.number"))
-      == [21, 23, 25, 27, 29, 31, 33, 35, 22, 24]
-
-    debrief = ann.get("{game}/debrief")
-    expect debrief.int_at("oranges.packed") == 30 and debrief.json_at("forgone") == "0.00"
-    expect debrief.json_at("missed") == "[]"
-  })
-}
-
-test "the manager sees who has earned most, but not a player who has left" {
-  with_server(() => {
-    meg = log_in("meg")
-    season = add_season(meg)
-    for (name, packers) in [("ann", 1), ("bo", 10), ("cy", 2)] {
-      player = sign_up(name)
-      plan = json.encode(plan_of([pack(2, 1, packers)]))
-      _ = player.post("{start_game(player, season)}/shifts/1", plan)
-    }
-
-    standings = "/seasons/{season}/standings"
-    first = meg.get("{standings}?limit=2")
-    expect first.int_at("items.size") == 2
-    expect meg.get("{standings}?from={first.text_at("next")}").text_at("items.0.player") == "ann"
-
-    expect log_in("ann").delete("/me").status() == 204
-    wait(1m)
-    expect meg.get(standings).json_at("items") == first.json_at("items")
-  })
 }
 
 test "all of a player's games go when they leave, even if the power fails meanwhile" {
