@@ -5,6 +5,15 @@ import ./scenes { add_season, packing_body, sign_up, start_game, storing_body, t
 
 with scenarios
 
+test "logging out ends that session, and no other" {
+  with_server(() => {
+    _ = sign_up("ann")
+    (first, second) = (scenes.log_in("ann"), scenes.log_in("ann"))
+    expect first.post("/logout", "").status() == 204
+    expect first.get("/me").status() == 401 and second.get("/me").status() == 200
+  })
+}
+
 test "an old session needs the password to delete the account" {
   with_server(() => {
     ann = sign_up("ann")

@@ -1,7 +1,9 @@
 // Scenes of asking for a debrief.
+import json
 import server/scenarios { anonymous, kill, start }
+import ./fixtures { picking }
 import ./main { with_server }
-import ./sample_games { two_days }
+import ./sample_games { order_for, packing, season_of, two_days }
 import ./scenes { add_season, idle_body, log_in, sign_up, start_game }
 
 with scenarios
@@ -41,5 +43,23 @@ test "a debrief is for the player and the managers, from the last day until the 
     expect bob.get(path).status() == 404 and anonymous().get(path).status() == 401
     expect ann.get(game).body == view
     expect ann.delete(game).status() == 204 and ann.get(path).status() == 404
+  })
+}
+
+test "a debrief waits for the last day, even once every order is filled" {
+  season = season_of([picking(10), picking(10)], [order_for(1, (1, 2))])
+  with_server(() => {
+    ann = sign_up("ann")
+    game = start_game(ann, add_season(log_in("meg"), season))
+    expect ann.post("{game}/shifts/1", json.encode(packing)).text_at("orders.0.status") == "filled"
+    early = ann.get("{game}/debrief")
+    expect early.status() == 409 and early.text_at("error") == "season_not_over"
+    expect early.text_at("message") == "day 2 is still to be played"
+
+    expect ann.post("{game}/shifts/2", idle_body).status() == 201
+    debrief = ann.get("{game}/debrief")
+    expect debrief.json_at("earnings") == "10.20" and debrief.json_at("forgone") == "0.00"
+    expect debrief.int_at("oranges.packed") == 10 and debrief.int_at("oranges.surplus") == 10
+    expect debrief.json_at("losses") == "[]" and debrief.json_at("missed") == "[]"
   })
 }

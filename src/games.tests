@@ -3,7 +3,9 @@ import tasks
 import server/scenarios { wait }
 import ./fixtures { pack, plan_of, river_block }
 import ./main { with_server }
-import ./scenes { add_season, log_in, packing_body, sign_up, start_game, storing_body }
+import ./scenes {
+  add_season, game_request, listed, log_in, packing_body, sign_up, start_game, storing_body,
+}
 
 with scenarios
 
@@ -41,6 +43,35 @@ test "a manager can look at a game, but only its player can delete it" {
       and bo.get("/games").int_at("items.size") == 0
     expect meg.delete(game).status() == 404 and bo.delete(game).status() == 404
     expect ann.delete(game).status() == 204 and ann.get(game).status() == 404
+  })
+}
+
+test "a player who has 50 games has to delete one before starting another" {
+  with_server(() => {
+    (season, ann) = (add_season(log_in("meg")), sign_up("ann"))
+    paths = List.filled_by(50, _ => start_game(ann, season))
+    refusal = game_request(ann, season).send()
+    expect refusal.status() == 409 and refusal.text_at("error") == "conflict"
+    expect refusal.text_at("message") == "You have too many games. Delete one first."
+
+    expect ann.delete(paths[0]).status() == 204
+    expect game_request(ann, season).send().status() == 201
+  })
+}
+
+test "one page holds all of a player's games, and its limit is from 1 to 200" {
+  with_server(() => {
+    (season, ann) = (add_season(log_in("meg")), sign_up("ann"))
+    paths = List.filled_by(50, _ => start_game(ann, season))
+    for page in [ann.get("/games"), ann.get("/games?limit=200")] {
+      expect listed(page, "id").map(id => "/games/{id}").sorted() == paths.sorted()
+      expect page.json_at("next") == "null"
+    }
+
+    for limit in [0, 201] {
+      refusal = ann.get("/games?limit={limit}")
+      expect refusal.status() == 400 and refusal.text_at("field") == "limit"
+    }
   })
 }
 

@@ -1,6 +1,9 @@
 // Scenes of making, seeing and deleting a season.
 import server/scenarios { TestClient }
+import ./fixtures { picking }
 import ./main { with_server }
+import ./market { Buyer }
+import ./sample_games { order_for, packing, season_of }
 import ./scenes {
   SeasonBody, add_season, game_request, log_in, post_season, prepare_season, sign_up, start_game,
 }
@@ -49,6 +52,24 @@ test "a season outlives its orchards and buyers" {
     }
 
     expect meg.get("/seasons/{id}").body == before
+  })
+}
+
+test "changing an orchard or a buyer doesn't change a season, or a game that starts later" {
+  season = season_of([picking(10)], [order_for(1)])
+  smaller = json.encode(picking(10, mm: 55).orchard)
+  dearer = json.encode(Buyer { ..season.orders[0].buyer, carton_price: 20 })
+  with_server(() => {
+    (meg, ann) = (log_in("meg"), sign_up("ann"))
+    id = add_season(meg, season)
+    before = meg.get("/seasons/{id}").body
+    for (path, changed) in [("/orchards", smaller), ("/buyers", dearer)] {
+      expect meg.put("{path}/{meg.get(path).text_at("items.0.id")}", changed).status() == 200
+    }
+
+    expect meg.get("/seasons/{id}").body == before
+    report = ann.post("{start_game(ann, id)}/shifts/1", json.encode(packing))
+    expect report.json_at("earned") == "10.00"
   })
 }
 
