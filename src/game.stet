@@ -1,6 +1,6 @@
 // One player's way through a season. Each function has to be given the season that the game began
 // with.
-part game_pay
+part game_rules
 
 import server/store
 import ./fruit { Day, Orange }

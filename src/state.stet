@@ -1,5 +1,5 @@
 // The stored data, and the rules that every change to it has to pass.
-part state_records
+part state_rules
 
 import server/private_rows { Private }
 import server/saved_state { Tx }

@@ -1,5 +1,5 @@
-// How a game agrees with its saved shifts. It would be slow to test that at each change, so
-// `State.rules` only has it proved, and none of this runs.
+// How a game agrees with its saved shifts, for the claims in state.stet and shifts.stet. It would
+// be slow to test that at each change, so `State.rules` only has it proved, and none of this runs.
 part of state
 
 // A game has its player's shift for each day played, and no others. An id with no game has none.
