@@ -37,12 +37,12 @@ claim every reason: JuiceReason {
   if cause_of(reason) is some(cause) { cause.name == reason.name } else { reason is :cull }
 }
 
-// `day` is when it was juiced, and `fate` is why. If it never was, they're the season's last day
-// and `left_in_storage`.
-pub data Leftover { grade: Grade, mm: Millimetres, picked: Day, day: Day, fate: Cause }
+// `fate` is why it was juiced, and `fate_day` is when. If it never was, they're `left_in_storage`
+// and the season's last day.
+pub data Leftover { grade: Grade, mm: Millimetres, picked_day: Day, fate_day: Day, fate: Cause }
 
-pub fn Leftover.new(orange: Orange, day: Day, fate: Cause) -> Leftover {
-  Leftover { grade: orange.grade, mm: orange.mm, picked: orange.day, day, fate }
+pub fn Leftover.new(orange: Orange, fate_day: Day, fate: Cause) -> Leftover {
+  Leftover { grade: orange.grade, mm: orange.mm, picked_day: orange.day, fate_day, fate }
 }
 
 // Adds the good fruit in a day's juice.
@@ -64,11 +64,11 @@ fn Leftover.cause_for(self, order: Order, equipment: Equipment) -> Cause? {
   carton = order.buyer.carton
   nights = if equipment.storage_size == 0 { 0 } else { equipment.shelf_days }
   fits = @grade == carton.grade and carton.min_mm <= @mm <= carton.max_mm
-  is_in_time = @picked <= order.last_day and order.first_day <= @picked + nights
-  prove if is_in_time { @keeps_until(max(@picked, order.first_day), equipment) }
+  is_in_time = @picked_day <= order.last_day and order.first_day <= @picked_day + nights
+  prove if is_in_time { @keeps_until(max(@picked_day, order.first_day), equipment) }
   if not (fits and is_in_time) { return none }
-  if @fate is :left_in_storage or @day > order.last_day { return :left_in_storage }
-  if @day < order.first_day { :not_stored } else { @fate }
+  if @fate is :left_in_storage or @fate_day > order.last_day { return :left_in_storage }
+  if @fate_day < order.first_day { :not_stored } else { @fate }
 }
 
 pub data FruitCount { day: Int, cause: Cause, oranges: Size }
@@ -89,7 +89,7 @@ pub fn fruit_for(order: Order, leftovers: [Leftover], equipment: Equipment) -> L
     }
 
     cause = leftover.cause_for(order, equipment) else continue
-    day = min(leftover.day, order.last_day)
+    day = min(leftover.fate_day, order.last_day)
     counts[(day - 1) * causes + Int(cause)].oranges += 1
   }
 

@@ -16,8 +16,8 @@ pub spec fn rank_of(cause: Cause) -> Int {
   }
 }
 
-pub spec fn left_over(orange: Orange, day: Day, fate: Cause) -> Leftover {
-  Leftover { grade: orange.grade, mm: orange.mm, picked: orange.day, day, fate }
+pub spec fn left_over(orange: Orange, fate_day: Day, fate: Cause) -> Leftover {
+  Leftover { grade: orange.grade, mm: orange.mm, picked_day: orange.day, fate_day, fate }
 }
 
 pub spec fn leftovers_in(juice: [Juiced], day: Day) -> [Leftover] {
@@ -34,17 +34,18 @@ spec fn Leftover.could_serve(self, order: Order, equipment: Equipment) -> Bool {
 }
 
 pub spec fn Leftover.keeps_until(self, day: Int, equipment: Equipment) -> Bool {
-  day == @picked or equipment.storage_size > 0 and @picked < day <= @picked + equipment.shelf_days
+  day == @picked_day
+    or equipment.storage_size > 0 and @picked_day < day <= @picked_day + equipment.shelf_days
 }
 
 spec fn Leftover.why_missed(self, order: Order) -> Cause {
   if @was_in_storage_after(order.last_day) { return :left_in_storage }
-  if @day < order.first_day { :not_stored } else { @fate }
+  if @fate_day < order.first_day { :not_stored } else { @fate }
 }
 
 // From the day that it's picked, a leftover is stored every night until it's juiced.
 spec fn Leftover.was_in_storage_after(self, day: Day) -> Bool {
-  @picked <= day and (@fate is :left_in_storage or day < @day)
+  @picked_day <= day and (@fate is :left_in_storage or day < @fate_day)
 }
 
 // It could have served the order, under one of the first `ranks` causes.

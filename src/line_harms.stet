@@ -79,14 +79,14 @@ spec fn Setup.bears_out(self, juiced: Juiced, cartons: [Carton], stored: [Orange
     :spoiled => orange.grade is not :cull and not @is_sound(orange)
     :no_outlet => @is_sound(orange)
       and every at in 0..@plan.outlets.size { not @is_set_for(at, orange) }
-    :outlet_closed => @is_left_over(orange, stored) and @has_filled_orders_for(orange, cartons)
-    :overflow => @is_left_over(orange, stored)
+    :outlet_closed => @is_unstorable(orange, stored) and @has_filled_orders_for(orange, cartons)
+    :overflow => @is_unstorable(orange, stored)
     :failed_inspection | :part_carton => @is_sound(orange)
   }
 }
 
 // The orange is sound, but can't be stored.
-spec fn Setup.is_left_over(self, orange: Orange, stored: [Orange]) -> Bool {
+spec fn Setup.is_unstorable(self, orange: Orange, stored: [Orange]) -> Bool {
   @is_sound(orange) and (stored.size >= @equipment.storage_size or not @stores(orange))
 }
 
@@ -113,7 +113,7 @@ spec fn Floor.is_unharmed(self, setup: Setup) -> Bool {
 proof fn laps_do_no_harm(setup: Setup, oranges: [Orange], laps: Int) {
   lap = after_laps(setup, oranges, laps)
   claim lap.floor.is_unharmed(setup)
-  claim laps <= 0 or every orange in lap.overflow { setup.is_left_over(orange, lap.floor.stored) }
+  claim laps <= 0 or every orange in lap.overflow { setup.is_unstorable(orange, lap.floor.stored) }
 
   if laps > 0 {
     laps_do_no_harm(setup, oranges, laps - 1)
@@ -127,7 +127,7 @@ proof fn belt_does_no_harm(floor: Floor, setup: Setup, belt: [Orange]) {
 
   lap = floor.after_belt(setup, belt)
   claim lap.floor.is_unharmed(setup)
-  claim every orange in lap.overflow { setup.is_left_over(orange, lap.floor.stored) }
+  claim every orange in lap.overflow { setup.is_unstorable(orange, lap.floor.stored) }
 
   if belt.last() is some(last) {
     belt_does_no_harm(floor, setup, belt[..belt.size - 1])
@@ -140,5 +140,5 @@ proof fn pass_does_no_harm(floor: Floor, setup: Setup, orange: Orange) {
 
   next = floor.after_pass(setup, orange)
   claim next.is_unharmed(setup) and next.stored.size >= floor.stored.size
-  claim if floor.route(setup, orange) is :around { setup.is_left_over(orange, floor.stored) }
+  claim if floor.route(setup, orange) is :around { setup.is_unstorable(orange, floor.stored) }
 }

@@ -5,8 +5,8 @@ part of line
 // The cartons, the storage and the juice bin hold just what the rules put there, in that order.
 pub spec fn Outcome.follows_rules(self, setup: Setup, oranges: [Orange]) -> Bool {
   floor = after_last_lap(setup, oranges).after_combining(setup, setup.demands.size)
-  leftovers = floor.open_cartons.flat_map(carton => juiced_as(carton, :part_carton))
-  @cartons == floor.cartons and @stored == floor.stored and @juice == floor.juice + leftovers
+  part_cartons = floor.open_cartons.flat_map(carton => juiced_as(carton, :part_carton))
+  @cartons == floor.cartons and @stored == floor.stored and @juice == floor.juice + part_cartons
 }
 
 // Where the fruit that has left the belt is, partway through a shift. The first two fields have an

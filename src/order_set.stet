@@ -1,5 +1,5 @@
-// A set of a season's orders, by their positions. A debrief has one for each orange, so unlike a
-// BitSet it allocates nothing.
+// A set of a season's orders, by their positions. Reports and debriefs have one for each leftover,
+// so unlike a BitSet it allocates nothing.
 import ./season { max_orders }
 
 pub type OrderSet { low: u64 = 0, high: u64 = 0 }
