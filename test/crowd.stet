@@ -5,7 +5,8 @@ import json
 import tasks
 import web
 import ./packhouse {
-  Order, Picking, Saved, add_class_season, play_class_game, response_to, sign_in, start, start_game,
+  Buyer, Carton, Equipment, Order, Season, add_buyer, add_class_season, add_harvest, add_season,
+  even_orchard, play_class_game, response_to, sign_in, start, start_game,
 }
 
 // Returns how many were served.
@@ -21,22 +22,13 @@ fn ask_together(api: web.Client, path: Url, callers: Int, alone: [u8]) -> Int {
 
 // Every orange of its one day can be stored.
 fn add_storing_season(manager: web.Client) -> Text {
-  orchard = manager.post_json<Saved>(
-    "/orchards",
-    `{"name":"Even","mean_mm":76,"spread_mm":0,"fancy_percent":100,"choice_percent":0}`,
-  )
-
-  buyer = manager.post_json<Saved>(
-    "/buyers",
-    `{"name":"Grocer","carton_price":10,"carton":{"grade":"fancy","count":10,"min_mm":60,"max_mm":90}}`,
-  )
-
-  body = json.object()
-    .put("name", "Storing")
-    .object("equipment", json.object().put("storage_size", 5_000))
-    .put("days", [Picking { orchard: orchard.id, oranges: 5_000 }])
-    .put("orders", [Order { buyer: buyer.id, cartons: 1, last_day: 1 }])
-  manager.post_json<Saved>("/seasons", body.finish()).id
+  buyer = add_buyer(manager, Buyer { name: "Grocer", carton: Carton { min_mm: 60, max_mm: 90 } })
+  add_season(manager, Season {
+    name: "Storing",
+    equipment: Equipment { storage_size: 5_000 },
+    days: add_harvest(manager, even_orchard, days: 1, oranges: 5_000),
+    orders: [Order { buyer, cartons: 1, last_day: 1 }],
+  })
 }
 
 // A new player saves all the games that they may, each with a full storage.

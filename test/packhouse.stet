@@ -10,10 +10,45 @@ data Login is Json { name: Text, password: Text }
 data Session is Json { token: Text }
 pub data Saved { id: Text }
 pub Saved is Json
+
+// These are the bodies of a manager's requests. A field that's none isn't sent.
+pub data Orchard {
+  name: Text,
+  mean_mm: Int,
+  spread_mm: Int,
+  fancy_percent: Int = 100,
+  choice_percent: Int = 0,
+}
+
+pub data Carton { grade: Text = "fancy", count: Int = 10, min_mm: Int, max_mm: Int }
+pub data Buyer { name: Text, carton: Carton, carton_price: Int = 10 }
 pub data Picking { orchard: Text, oranges: Int }
-pub Picking is Json
 pub data Order { buyer: Text, cartons: Int, first_day: Int = 1, last_day: Int = 30 }
-pub Order is Json
+
+pub data Equipment {
+  outlets: Int? = none,
+  packers: Int? = none,
+  packing_ticks: Int? = none,
+  table_size: Int? = none,
+  max_laps: Int? = none,
+  storage_size: Int? = none,
+  shelf_days: Int? = none,
+}
+
+pub data Season {
+  name: Text,
+  seed: Int = 1,
+  equipment: Equipment? = none,
+  days: List<Picking>,
+  orders: List<Order>,
+}
+
+Orchard is Json
+Buyer is Json
+Season is Json
+
+// Every orange is fancy and 76 mm.
+pub const even_orchard = Orchard { name: "Even", mean_mm: 76, spread_mm: 0 }
 
 pub data Outlet {
   job: Text,
@@ -56,37 +91,48 @@ pub fn sign_in(route: Url, name: Str) -> web.Client {
   api
 }
 
+// Adds the orchard, and returns a season's days of it. By default they're the most that's allowed.
+pub fn add_harvest(
+  manager: web.Client,
+  orchard: Orchard,
+  days: Size = 30,
+  oranges: Int = 10_000,
+) -> List<Picking> {
+  id = manager.post_json<Saved>("/orchards", json.encode(orchard)).id
+  List.filled(days, Picking { orchard: id, oranges })
+}
+
+pub fn add_buyer(manager: web.Client, buyer: Buyer) -> Text {
+  manager.post_json<Saved>("/buyers", json.encode(buyer)).id
+}
+
+pub fn add_season(manager: web.Client, season: Season) -> Text {
+  manager.post_json<Saved>("/seasons", json.encode(season)).id
+}
+
 pub fn start_game(api: web.Client, season: Str) -> Text {
   api.post_json<Saved>("/games", json.object().put("season", season).finish()).id
 }
 
 // Thirty days of very uneven fruit, and a hundred orders that overlap and can't be filled.
 pub fn add_class_season(manager: web.Client) -> Text {
-  orchard = manager.post_json<Saved>(
-    "/orchards",
-    `{"name":"Uneven","mean_mm":80,"spread_mm":15,"fancy_percent":50,"choice_percent":40}`,
-  )
-
-  var orders = List<Order>()
-  for k in 0..100 {
-    carton = json.object()
-      .put("grade", if k % 2 == 0 { "fancy" } else { "choice" })
-      .put("count", 10)
-      .put("min_mm", 60 + k % 30)
-      .put("max_mm", 70 + k % 30)
-    terms = json.object().put("name", "Buyer {k}").put("carton_price", 10).object("carton", carton)
-    buyer = manager.post_json<Saved>("/buyers", terms.finish()).id
-    orders.push(Order { buyer, cartons: 5_000 })
+  orchard = Orchard {
+    name: "Uneven",
+    mean_mm: 80,
+    spread_mm: 15,
+    fancy_percent: 50,
+    choice_percent: 40,
   }
 
-  equipment = json.object().put("outlets", 22).put("packers", 20).put("storage_size", 5_000)
-  body = json.object()
-    .put("name", "Class")
-    .put("seed", 1)
-    .object("equipment", equipment)
-    .put("days", List.filled(30, Picking { orchard: orchard.id, oranges: 10_000 }))
-    .put("orders", orders)
-  manager.post_json<Saved>("/seasons", body.finish()).id
+  orders = List.filled_by(100, k => {
+    grade = if k % 2 == 0 { "fancy" } else { "choice" }
+    carton = Carton { grade, min_mm: 60 + k % 30, max_mm: 70 + k % 30 }
+    Order { buyer: add_buyer(manager, Buyer { name: "Buyer {k}", carton }), cartons: 5_000 }
+  })
+
+  equipment = Equipment { outlets: 22, packers: 20, storage_size: 5_000 }
+  days = add_harvest(manager, orchard)
+  add_season(manager, Season { name: "Class", equipment, days, orders })
 }
 
 // Plays a new game of that season to its end, and returns its id. No shift may be refused.

@@ -4,7 +4,10 @@ import json { Json }
 import tasks
 import unix
 import web
-import ./packhouse { Order, Outlet, Picking, Plan, Saved, sign_in, start, start_game }
+import ./packhouse {
+  Buyer, Carton, Equipment, Orchard, Order, Outlet, Plan, Saved, Season, add_buyer, add_harvest,
+  add_season, even_orchard, sign_in, start, start_game,
+}
 
 data Totals { from_storage: Int, packed: Int, stored: Int, juiced: Int }
 data Page is Json { items: List<Saved> }
@@ -14,58 +17,36 @@ data Debrief is Json { oranges: SeasonTotals }
 
 // Has as much of everything as is allowed. Every orange is the same, so that all of them compete
 // for every outlet. `count` of them fill a carton.
-fn add_largest_season(api: web.Client, packing_ticks: Int, count: Int = 1) -> Text {
-  orchard = api.post_json<Saved>(
-    "/orchards",
-    `{"name":"Even","mean_mm":76,"spread_mm":0,"fancy_percent":100,"choice_percent":0}`,
-  )
-
-  carton =
-    json.object().put("grade", "fancy").put("count", count).put("min_mm", 1).put("max_mm", 255)
-  terms = json.object().put("name", "Gifts").put("carton_price", 1_000_000).object("carton", carton)
-  buyer = api.post_json<Saved>("/buyers", terms.finish())
-
-  equipment = json.object()
-    .put("outlets", 24)
-    .put("packers", 200)
-    .put("packing_ticks", packing_ticks)
-    .put("table_size", 1)
-    .put("max_laps", 10)
-    .put("storage_size", 5_000)
-    .put("shelf_days", 30)
-  body = json.object()
-    .put("name", "Largest")
-    .object("equipment", equipment)
-    .put("days", List.filled(30, Picking { orchard: orchard.id, oranges: 10_000 }))
-    .put("orders", List.filled(100, Order { buyer: buyer.id, cartons: 1_000_000 }))
-  api.post_json<Saved>("/seasons", body.finish()).id
+fn add_largest_season(manager: web.Client, packing_ticks: Int, count: Int = 1) -> Text {
+  carton = Carton { count, min_mm: 1, max_mm: 255 }
+  buyer = add_buyer(manager, Buyer { name: "Gifts", carton, carton_price: 1_000_000 })
+  add_season(manager, Season {
+    name: "Largest",
+    equipment: Equipment {
+      outlets: 24,
+      packers: 200,
+      packing_ticks,
+      table_size: 1,
+      max_laps: 10,
+      storage_size: 5_000,
+      shelf_days: 30,
+    },
+    days: add_harvest(manager, even_orchard),
+    orders: List.filled(100, Order { buyer, cartons: 1_000_000 }),
+  })
 }
 
 // A hundred orders overlap in their sizes and days, and want about as much fruit as there is.
-fn add_overlapping_season(api: web.Client) -> Text {
-  orchard = api.post_json<Saved>(
-    "/orchards",
-    `{"name":"Wide","mean_mm":75,"spread_mm":6,"fancy_percent":100,"choice_percent":0}`,
-  )
-
+fn add_overlapping_season(manager: web.Client) -> Text {
   var orders = List<Order>()
   for k in 1..=100 {
-    carton = json.object()
-      .put("grade", "fancy")
-      .put("count", 10)
-      .put("min_mm", 60 + k % 25)
-      .put("max_mm", 65 + k % 25)
-    terms = json.object().put("name", "Buyer {k}").put("carton_price", 10).object("carton", carton)
-    buyer = api.post_json<Saved>("/buyers", terms.finish()).id
+    carton = Carton { min_mm: 60 + k % 25, max_mm: 65 + k % 25 }
+    buyer = add_buyer(manager, Buyer { name: "Buyer {k}", carton })
     orders.push(Order { buyer, cartons: 300, first_day: 1 + k % 28, last_day: 3 + k % 28 })
   }
 
-  body = json.object()
-    .put("name", "Overlapping")
-    .put("seed", 1)
-    .put("days", List.filled(30, Picking { orchard: orchard.id, oranges: 10_000 }))
-    .put("orders", orders)
-  api.post_json<Saved>("/seasons", body.finish()).id
+  days = add_harvest(manager, Orchard { name: "Wide", mean_mm: 75, spread_mm: 6 })
+  add_season(manager, Season { name: "Overlapping", days, orders })
 }
 
 // Band 77 is the 76 mm fruit. The last outlet stores what the others leave.
