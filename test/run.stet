@@ -1,4 +1,5 @@
-// Plays the largest seasons on the built server, with real sockets and files.
+// Runs the built server with real sockets and files. It checks the largest seasons across a crash,
+// a debrief of overlapping orders, combining, more shifts than memory holds, removals and stopping.
 import exec
 import json { Json }
 import tasks
@@ -79,28 +80,12 @@ fn play_through(api: web.Client, game: Str) -> Duration {
   slowest
 }
 
-// All 24 outlets take turns for one order, and none fills its carton of 500. So every orange ships
-// in a combined carton.
-fn check_combining(api: web.Client) {
-  game = start_game(api, add_largest_season(api, packing_ticks: 24, count: 500))
-  outlets = List.filled(24, Outlet { job: "pack", band: 1, order: 100, packers: 1 })
-  plan = json.encode(Plan { boundaries_mm: [], outlets })
-  started = Clock.monotonic()
-  for day in 1..=30 {
-    totals = api.post_json<Report>("/games/{game}/shifts/{day}", plan).oranges
-    if totals.packed != 10_000 { panic("the part cartons weren't all combined") }
-  }
-
-  Console.print("Thirty shifts of combined cartons took {Clock.monotonic() - started}.")
-  if check_debrief(api, game) != 0 { panic("the debrief lost fruit that was packed") }
-}
-
 fn last_oranges(api: web.Client, game: Str) -> Text {
   api.get_json<json.RawJson>("/games/{game}/shifts/30/oranges").text()
 }
 
-// Returns how many oranges were lost.
-fn check_debrief(api: web.Client, game: Str) -> Int {
+// Panics unless the debrief is quick, and its oranges add up.
+fn lost_in_debrief(api: web.Client, game: Str) -> Int {
   started = Clock.monotonic()
   totals = api.get_json<Debrief>("/games/{game}/debrief").oranges
   took = Clock.monotonic() - started
@@ -124,48 +109,82 @@ fn wait_until_no_games(manager: web.Client, season: Str) {
   panic("the games weren't deleted")
 }
 
-fn main() {
-  var server = start()
-  api = sign_in("/login", "meg")
+// Plays one of the largest seasons, and reads it back after the server is killed.
+fn check_crash(edit server: exec.Child, api: web.Client, packing_ticks: Int) {
+  game = start_game(api, add_largest_season(api, packing_ticks))
+  Console.print("The slowest shift took {play_through(api, game)}.")
+  before = last_oranges(api, game)
 
-  // The fastest packers make the most cartons, and the slowest send the most fruit around.
-  for packing_ticks in [1, 1_000] {
-    game = start_game(api, add_largest_season(api, packing_ticks))
-    Console.print("The slowest shift took {play_through(api, game)}.")
-    before = last_oranges(api, game)
+  _ = exec.stop(server, :kill, 0s)
+  server = start()
+  if last_oranges(api, game) != before { panic("the last shift is lost") }
+  _ = api.get("/games/{game}")
+  _ = api.get("/games/{game}/shifts/30")
+  _ = lost_in_debrief(api, game)
+  _ = api.request("/games/{game}", web.Request { method: "DELETE" })
+}
 
-    _ = exec.stop(server, :kill, 0s)
-    server = start()
-    if last_oranges(api, game) != before { panic("the last shift is lost") }
-    _ = api.get("/games/{game}")
-    _ = api.get("/games/{game}/shifts/30")
-    _ = check_debrief(api, game)
-    _ = api.request("/games/{game}", web.Request { method: "DELETE" })
-  }
-
-  idled = start_game(api, add_overlapping_season(api))
+fn check_overlapping_debrief(api: web.Client) {
+  game = start_game(api, add_overlapping_season(api))
   idle = json.encode(Plan { boundaries_mm: [], outlets: [] })
   for day in 1..=30 {
-    _ = api.post_json<Report>("/games/{idled}/shifts/{day}", idle)
+    _ = api.post_json<Report>("/games/{game}/shifts/{day}", idle)
   }
 
-  if check_debrief(api, idled) != 191_284 { panic("the debrief's lost fruit is wrong") }
+  if lost_in_debrief(api, game) != 191_284 { panic("the debrief's lost fruit is wrong") }
+}
 
-  check_combining(api)
+// All 24 outlets take turns for one order, and none fills its carton of 500. So every orange ships
+// in a combined carton.
+fn check_combining(api: web.Client) {
+  game = start_game(api, add_largest_season(api, packing_ticks: 24, count: 500))
+  outlets = List.filled(24, Outlet { job: "pack", band: 1, order: 100, packers: 1 })
+  plan = json.encode(Plan { boundaries_mm: [], outlets })
+  started = Clock.monotonic()
+  for day in 1..=30 {
+    totals = api.post_json<Report>("/games/{game}/shifts/{day}", plan).oranges
+    if totals.packed != 10_000 { panic("the part cartons weren't all combined") }
+  }
 
-  // One player saves more than the server's memory could hold. Others can still join and play, and
-  // it's all deleted when one player is removed and the other leaves.
-  (ann, season) = (sign_in("/join", "ann"), add_largest_season(api, packing_ticks: 1))
+  Console.print("Thirty shifts of combined cartons took {Clock.monotonic() - started}.")
+  if lost_in_debrief(api, game) != 0 { panic("the debrief lost fruit that was packed") }
+}
+
+// Ann saves more than the server's memory could hold, and Bo can still join and play. Returns the
+// season that has their games.
+fn check_more_than_memory(manager: web.Client) -> Text {
+  (ann, season) = (sign_in("/join", "ann"), add_largest_season(manager, packing_ticks: 1))
   for _ in 0..10 { _ = play_through(ann, start_game(ann, season)) }
   bo = sign_in("/join", "bo")
   _ = play_through(bo, start_game(bo, season))
-  _ = api.request("/players/{ann.get_json<Saved>("/me").id}", web.Request { method: "DELETE" })
-  _ = bo.request("/me", web.Request { method: "DELETE" })
-  wait_until_no_games(api, season)
+  season
+}
 
-  // On Windows, :term is a kill.
+// All of the season's games are deleted when Ann is removed and Bo leaves.
+fn check_removals(manager: web.Client, season: Str) {
+  (ann, bo) = (sign_in("/login", "ann"), sign_in("/login", "bo"))
+  _ = manager.request("/players/{ann.get_json<Saved>("/me").id}", web.Request { method: "DELETE" })
+  _ = bo.request("/me", web.Request { method: "DELETE" })
+  wait_until_no_games(manager, season)
+}
+
+// On Windows, :term is a kill.
+fn check_clean_stop(server: exec.Child) {
   stopped = exec.stop(server, :term, 10s)
   if stopped is not :exited(0) and Process.system() is not :windows {
     panic("the server didn't stop cleanly")
   }
+}
+
+fn main() {
+  var server = start()
+  meg = sign_in("/login", "meg")
+
+  // The fastest packers make the most cartons, and the slowest send the most fruit around.
+  for packing_ticks in [1, 1_000] { check_crash(edit server, meg, packing_ticks) }
+  check_overlapping_debrief(meg)
+  check_combining(meg)
+  full_season = check_more_than_memory(meg)
+  check_removals(meg, full_season)
+  check_clean_stop(server)
 }
