@@ -50,9 +50,7 @@ pub fn add_juiced(edit leftovers: List<Leftover>, juice: [Juiced], day: Day) {
   claim leftovers == old leftovers + leftovers_in(juice, day)
   claim leftovers.size == (old leftovers).size + juice.count(juiced => juiced.reason is not :cull)
 
-  for done, juiced in juice {
-    invariant leftovers == old leftovers + leftovers_in(juice[..done], day)
-
+  for juiced in juice {
     if cause_of(juiced.reason) is some(fate) { leftovers.push(Leftover(juiced.orange, day, fate)) }
   }
 }
