@@ -1,31 +1,31 @@
 # The Packhouse Season
 
-A citrus packing game for new supervisors, served as a JSON API. A manager defines orchards, buyers and a season. Each day a player inspects a small sample, sets size bands and puts packers on outlets. The service runs every orange down the line, and reports the cartons, the orders and the good fruit that those settings lost. When the season is over, a debrief says why orders were missed.
+The Packhouse Season is a game that trains new supervisors at a citrus packhouse, and it's served as a JSON API. A manager defines orchards, buyers and a season. Each day a player inspects a small sample, sets size bands and puts packers on outlets. The service runs every orange down the line, and reports the cartons, the orders and the good fruit that those settings lost. When the season is over, a debrief says why orders were missed.
 
-## Run it
+Where each orange goes, what it earns and how losses are counted are all proved. Reading requests, writing replies, speed and surviving a crash are only tested. [How it's checked](#how-its-checked) has the details. Before you let others play, read [Run it for a class](#run-it-for-a-class).
+
+## Play a season
+
+You need Stet, curl 7.82 or later, and jq. Paste these blocks into one shell, at the top of the project, one at a time or all at once.
+
+First, build the server, start it on a new, empty data folder, and wait until it's listening. [demo/season.sh](demo/season.sh) then sets up a five-day season, and shows the requests that a manager sends.
 
     stet build
     export MANAGER_NAME=meg MANAGER_PASSWORD='a long password'
-    tmp/main &
-
-It listens on `HOST` and `PORT` (127.0.0.1:8080), and saves in `DATA` (data/). To add another manager, restart it with a password and a name that no manager or player has, and that hasn't been `MANAGER_NAME` before. So a restart doesn't bring back a manager who has left, though anyone may join under that name as a player. A name is used up even if it added nobody because a player had it.
-
-**Run it where only staff can reach it.** Anyone who can reach the service may join, a removed player too, and accounts aren't limited. One account's 50 games of the largest season can take about 3 MB of memory and 250 MB of disk, or 320 MB with very uneven fruit. Its replies to requests that have an `idempotency-key` are also kept on disk for a day, up to 100,000 of them, and 10,000 large ones take about 60 MB.
-
-A manager can remove players even when the memory is full. Give the server at least 128 MB, or nobody may be able to log in then.
-
-Played shifts are kept on disk, and the rest in memory. If the data is from a release that kept shifts in memory, back it up first: the first start moves them, and that release can't open it afterward.
-
-## Play a shift
-
-This needs curl and jq. [demo/season.sh](demo/season.sh) sets up a five-day season, and shows the manager's requests.
-
+    DATA=$(mktemp -d) tmp/main > tmp/main.log 2>&1 &
+    server=$!
+    curl -s --retry 30 --retry-delay 1 --retry-connrefused -o /dev/null 127.0.0.1:8080/healthz
     season=$(demo/season.sh)
+
+Join as a player, start a game, and look at the first day's sample and the orders.
+
     token=$(curl -s 127.0.0.1:8080/join --json '{"name": "ann", "password": "another password"}' | jq -r .token)
     call() { route=$1; shift; curl -s "127.0.0.1:8080$route" --oauth2-bearer "$token" "$@"; }
-
     game=$(call /games --json "{\"season\": \"$season\"}" | jq -r .id)
     call /games/$game | jq -c '.today, .orders[]'
+
+Play day 1. This plan makes four size bands, packs for the two orders that are open, and stores the largest fancy fruit. The reply is the day's report.
+
     call /games/$game/shifts/1 --json '{
       "boundaries_mm": [60, 70, 79],
       "outlets": [
@@ -33,7 +33,32 @@ This needs curl and jq. [demo/season.sh](demo/season.sh) sets up a five-day seas
         {"job": "pack", "band": 2, "order": 2, "packers": 3},
         {"job": "pack", "band": 3, "order": 2, "packers": 3},
         {"job": "store", "band": 4, "grade": "fancy"}
-      ]}' | jq
+      ]}' | jq -c '{earned, juice}, .losses[0]'
+
+Leave the line idle for the other four days, ask for the debrief, and stop the server.
+
+    for day in 2 3 4 5; do
+      call /games/$game/shifts/$day --json '{"boundaries_mm": [], "outlets": []}' | jq -c '{day, earned}'
+    done
+    call /games/$game/debrief | jq -c '{earnings, forgone}, .losses[0], (.missed[] | {order, short, forgone, within_reach})'
+    kill $server
+
+### Read what came back
+
+Each new season has its own fruit, so your figures will differ. Day 1's report looks like this:
+
+    {"earned":217.26,"juice":{"cull":197,"surplus":536,"lost":230}}
+    {"cause":"part_carton","lost":102,"surplus":8,"advice":"Cartons weren't full when the shift ended. …"}
+
+The shift earned 217.26. Of the oranges that went to juice, 197 were cull, 536 were more than the day's orders could use, and 230 were good fruit that those orders needed. The costliest cause was unfinished cartons, which lost 102 of the 230.
+
+The debrief begins like this:
+
+    {"earnings":430.66,"forgone":1404}
+    {"cause":"no_outlet","lost":3583,"advice":"No outlet was set for fruit that an order needed. …"}
+    {"order":1,"short":1,"forgone":64,"within_reach":64}
+
+The season earned 430.66, and the missed orders would have paid 1,404 more. The idle days did the most harm, since 3,583 oranges that those orders could have used had no outlet. Order 1 ended one carton short, which cost 64 with its bonus. Its `within_reach` is 64 too, so there was enough fruit to fill it.
 
 ## How the line works
 
@@ -46,17 +71,17 @@ This needs curl and jq. [demo/season.sh](demo/season.sh) sets up a five-day seas
 - **Storage.** Stored fruit runs first the next day, and may be stored again. It spoils after `shelf_days` nights.
 - **Score.** You earn each carton's price, an order's bonus when you fill it, and a little for each orange that's juiced.
 
+## What a report says
+
 A report splits the juice into `cull`, `lost` and `surplus`. `lost` is the most good oranges in the juice that the day's short orders could have used between them. An orange serves at most one order, whose grade and size range it has to fit, and an order uses no more than it ended the shift short of. The order's first day has to be at most `shelf_days` days after the orange was picked, so spoiled fruit isn't lost to an order that opened too late for it. The other good oranges are `surplus`.
 
 **A report ignores the crew's limit, and never counts stored fruit as lost.** So it may count overflow that no plan could have packed, and storing fruit can lower `lost` and your pay together.
 
 `losses` gives the causes with advice, costliest first, and `outlets` and `bands` show where to look. Fruit that came closest to shipping is counted first: `failed_inspection`, `part_carton`, `overflow`, `spoiled`, `outlet_closed`, then `no_outlet`. A cause's `lost` is what its fruit adds to the most that the orders could have used of the causes before it.
 
-## Debrief a season
+## What a debrief says
 
-Adding up the reports misleads, since they count an order's shortfall again each day, and call fruit surplus that should have been stored. So once the last day is played, ask for the whole season:
-
-    call /games/$game/debrief | jq
+Adding up the reports misleads, since they count an order's shortfall again each day, and call fruit surplus that should have been stored. So once the last day is played, a debrief looks at the whole season.
 
 A *leftover* is a fancy or choice orange that was juiced on any day, or is in storage at the end. It *could have served* a missed order if it has the buyer's grade, is inside their size range, and one of the order's days falls from the day it was picked to `shelf_days` days later. If `storage_size` is 0, only the day it was picked counts. For that order, its cause is `left_in_storage` if it was in storage when the order's last day ended, whatever became of it later. Otherwise it's `not_stored` if it was juiced before the order's first day, or else the reason it was juiced.
 
@@ -67,10 +92,6 @@ A *leftover* is a fancy or choice orange that was juiced on any day, or is in st
 - `losses` gives each cause that lost something, with advice, largest first. Causes rank as in a report, then `left_in_storage` and `not_stored`. A cause's `lost` is what it adds to the most that the orders could have used under the causes before it.
 - `missed` has each missed order, the cartons that it was `short`, and its `forgone`. Its `fruit` counts all the leftovers that could have served it, even those that another order could have used, by the day they were juiced and their cause. Those left in storage have the order's last day.
 - `within_reach` is what that order alone could have paid for its `fruit`: whole cartons up to `short`, and the bonus if that fills it. If it's less than `forgone`, too few leftovers were in the buyer's size range, because the harvest was short or other orders got the fruit. The buyer's allowance for off-size fruit might still have let you fill the order.
-
-A debrief of the largest season takes about a quarter of a second. Large ones are worked out one at a time, so that others can still play, and 100 players who ask at once have theirs in about 15 seconds on two cores. One that has waited 20 seconds, or finds too many waiting, gets 503 with `retry-after`, so ask again then.
-
-**A large debrief needs about 10 MB of free memory.** Once saved games take about two thirds of the limit, it gets that 503 every time, even alone, until games are deleted or `STET_MEMORY` is raised. In 128 MB there's room for 1,500 games that each store 5,000 oranges, and refusals begin at about 2,100. Shifts and small debriefs go on a little longer.
 
 ## Routes
 
@@ -98,7 +119,23 @@ Lists take `limit` and `from`, which is the previous page's `next`. An error has
 
 A season may also set `seed` (random), `sample_size` (30), `juice_price` (0.02 an orange) and `equipment`: `outlets` (6), `packers` (10), `packing_ticks` (16), `table_size` (12), `max_laps` (3), `storage_size` (400) and `shelf_days` (2).
 
+## Run it for a class
+
+`stet build` writes the server to tmp/main. It listens on `HOST` and `PORT` (127.0.0.1:8080), and saves in `DATA` (data/). `MANAGER_NAME` and `MANAGER_PASSWORD` create the first manager. To add another manager, restart it with a password and a name that no manager or player has, and that hasn't been `MANAGER_NAME` before. So a restart doesn't bring back a manager who has left, though anyone may join under that name as a player. A name is used up even if it added nobody because a player had it.
+
+**Run it where only staff can reach it.** Anyone who can reach the service may join, a removed player too, and accounts aren't limited. One account's 50 games of the largest season can take about 3 MB of memory and 250 MB of disk, or 320 MB with very uneven fruit. Its replies to requests that have an `idempotency-key` are also kept on disk for a day, up to 100,000 of them, and 10,000 large ones take about 60 MB.
+
+A manager can remove players even when the memory is full. Give the server at least 128 MB, or nobody may be able to log in then.
+
+Played shifts are kept on disk, and the rest in memory. If the data is from a release that kept shifts in memory, back it up first: the first start moves them, and that release can't open it afterward.
+
+A debrief of the largest season takes about a quarter of a second. Large ones are worked out one at a time, so that others can still play, and 100 players who ask at once have theirs within a minute on two cores. One that has waited 20 seconds, or finds too many waiting, gets 503 with `retry-after`, so ask again then.
+
+**A large debrief needs about 10 MB of free memory.** Once saved games take about two thirds of the limit, it gets that 503 every time, even alone, until games are deleted or `STET_MEMORY` is raised. In 128 MB there's room for 1,500 games that each store 5,000 oranges, and refusals begin at about 2,100. Shifts and small debriefs go on a little longer.
+
 ## How it's checked
+
+`stet prove --thorough` runs the proofs, which hold for every input. `stet test --thorough --scripts` runs the tests, which try only some.
 
 The proofs cover the answers that the game works out. That it always reaches one without crashing is only tested, and so are reading requests and writing replies. Games that an older release saved haven't been checked against these rules, and their earlier shifts may not have combined part cartons.
 
@@ -145,15 +182,15 @@ Every change to the data is checked for who made it, that it edits no season or 
 
 ### Only tested
 
-- That nothing panics, on generated seasons and requests. A script plays and debriefs the largest seasons on the built server, and saves more shifts than its memory could hold.
-- That a removal which is allowed goes through, ends the account's tokens and password, and frees its name. The list of accounts is only tested too.
-- That all of a removed account's games are deleted, whoever removed it. Each step is proved to delete one of its games, unless none is left, and to change no other.
-- That no reply to a player depends on a season's secrets, or on another player's starting a game or playing a shift. Each test runs the server in two worlds, and compares the replies.
-- How fruit is grown, a report's figures for oranges, orders, outlets and bands, the standings, and the JSON. A plan that has been read and accepted is proved to be the one that's played and saved, but reading it is only tested.
-- That the right saved shifts are fetched when you ask for a report, its oranges or a debrief.
-- The rest of a debrief's list of `missed` orders, the order of its `losses`, that it waits for the last day, and that it takes under two seconds when asked for alone.
-- That a class of 100 gets its large debriefs within a minute while another player plays, and that a crowd or a full memory gets 503 and never 500. Scripts try both on the built server, with two cores and 128 MB.
-- The advice on `overflow` and `part_carton`, which is compared with what happens in random games. The rest isn't checked.
-- Races, crashes and disk faults.
+- Nothing panics on generated seasons and requests. A script plays and debriefs the largest seasons on the built server, and saves more shifts than its memory could hold.
+- A removal that's allowed goes through, ends the account's tokens and password, and frees its name. Logging out and the list of accounts are only tested too.
+- All of a removed account's games are deleted, whoever removed it. Each step is proved to delete one of its games, unless none is left, and to change no other.
+- No reply to a player depends on a season's secrets, or on another player's starting a game or playing a shift. Each test runs the server in two worlds, and compares the replies.
+- Tests alone cover how fruit is grown, a report's figures for oranges, orders, outlets and bands, the standings, and the JSON. A plan that has been read and accepted is proved to be the one that's played and saved, but reading it is only tested.
+- The right saved shifts are fetched when you ask for a report, its oranges or a debrief.
+- A debrief waits for the last day, and takes under two seconds when it's asked for alone. The order of its `losses` and the rest of its list of `missed` orders are only tested too.
+- A class of 100 gets its large debriefs within a minute while another player plays, and a crowd or a full memory gets 503 and never 500. Scripts try both on the built server, with two cores and 128 MB.
+- The advice on `overflow` and `part_carton` is compared with what happens in random games. Whether the rest is good advice isn't checked.
+- The server is run through races, crashes and disk faults.
 
 The line, the losses, the debrief and the accounts are also tested against separate, plain models.
